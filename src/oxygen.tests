@@ -1,0 +1,27 @@
+const limits = Limits { min_level: 6.5, max_age: 60s }
+
+fn reading(level: Level, measured: Instant) -> Reading { Reading { level, measured } }
+
+test "a reading exactly at its limits is safe, and one just past either isn't" {
+  now = Instant.now()
+  expect judge(reading(6.5, now.minus(60s)), limits, now) == :safe
+  expect judge(reading(6.49, now), limits, now) == :low
+  expect judge(reading(-0.1, now), limits, now) == :low
+  expect judge(reading(9.0, now.minus(60001ms)), limits, now) == :stale
+  expect judge(none, limits, now) == :unknown
+}
+
+test "a reading goes stale though the clock was set back, or the machine slept" {
+  then = Instant.now()
+  set_back = Instant { wall: then.wall - 1h, steady: then.steady + 61s }
+  slept = Instant { wall: then.wall + 1h, steady: then.steady + 1s }
+  expect judge(reading(9.0, then), limits, each(set_back, slept)) == :stale
+}
+
+test "only a newer reading ends a pause, but any low one begins it" {
+  now = Instant.now()
+  earlier = now.minus(5s)
+  expect judge(combine(reading(4.0, earlier), reading(9.0, now)), limits, now) == :safe
+  expect judge(combine(reading(4.0, now), reading(9.0, each(earlier, now))), limits, now) == :low
+  expect judge(combine(reading(9.0, now), reading(4.0, each(earlier, now))), limits, now) == :low
+}
