@@ -1,0 +1,75 @@
+// Counts what one pen is fed on one day, and sizes its pulses to fit the meal and the ration.
+import json { Json }
+import time { TimeOfDay }
+
+pub type Grams = Int where it >= 0, "can't be negative"
+pub type Portion = Int where it >= 1, "must be at least 1 gram"
+
+// A meal is known by its time, so that its count outlasts a restart with other meals added.
+pub data Meal { at: TimeOfDay, grams: Grams }
+
+// A pulse counts as fed from before it's sent, so a crash can only leave these counts too high.
+pub type Tally {
+  pub readonly fed_grams: Grams = 0,
+  pub readonly confirmed_grams: Grams = 0,
+  grams_by_meal: Map<TimeOfDay, Grams> = Map(),
+} where confirmed_grams <= fed_grams, "more is confirmed than was fed"
+
+pub Tally is Json { is_saved = true }
+
+pub fn Tally.new() -> Tally { Tally {} }
+
+pub fn Tally.unconfirmed_grams(self) -> Int { @fed_grams - @confirmed_grams }
+
+pub fn Tally.fed_at(self, meal_time: TimeOfDay) -> Grams { @grams_by_meal.get(meal_time) else 0 }
+
+// What's still to be sent for this meal. It's less than the meal lacks if the ration would run out
+// first, as it may after the manager has moved a meal or cut the ration.
+pub fn Tally.owed(self, meal: Meal, daily_ration: Portion) -> Grams {
+  max(0, min(meal.grams - @fed_at(meal.at), daily_ration - @fed_grams))
+}
+
+// Counts the meal's next pulse as fed, and returns its size, or none if nothing is owed.
+pub fn Tally.charge(edit self, meal: Meal, pulse_size: Portion, daily_ration: Portion) -> Portion? {
+  claim if result is some(grams) {
+    // The whole pulse is counted, and takes the pen past neither its ration nor its meal.
+    @fed_grams == old @fed_grams + grams
+      and @fed_grams <= daily_ration
+      and @fed_at(meal.at) == old @fed_at(meal.at) + grams
+      and @fed_at(meal.at) <= meal.grams
+  } else {
+    // A pen only goes without if it has had its ration or its meal.
+    identical(self, old self) and (@fed_grams >= daily_ration or @fed_at(meal.at) >= meal.grams)
+  }
+
+  // A pulse is of the manager's size, unless a smaller one finishes the ration or the meal.
+  claim if result is some(grams) {
+    grams == pulse_size
+      or (grams < pulse_size and (@fed_grams == daily_ration or @fed_at(meal.at) == meal.grams))
+  }
+
+  claim @confirmed_grams == old @confirmed_grams
+
+  grams = try Portion.of(min(pulse_size, @owed(meal, daily_ration)))
+  @fed_grams += grams
+  @grams_by_meal[meal.at] = @fed_at(meal.at) + grams
+  grams
+}
+
+// Notes that a pulse that was charged has gone out.
+pub fn Tally.confirm(edit self, grams: Portion) {
+  require grams <= @unconfirmed_grams()
+  claim @fed_grams == old @fed_grams and @confirmed_grams == old @confirmed_grams + grams
+
+  @confirmed_grams += grams
+}
+
+// Takes back the charge for a pulse that certainly didn't go out.
+pub fn Tally.refund(edit self, meal_time: TimeOfDay, grams: Portion) {
+  require grams <= @unconfirmed_grams() and grams <= @fed_at(meal_time)
+  claim @fed_grams == old @fed_grams - grams and @confirmed_grams == old @confirmed_grams
+  claim @fed_at(meal_time) == old @fed_at(meal_time) - grams
+
+  @fed_grams -= grams
+  @grams_by_meal[meal_time] = @fed_at(meal_time) - grams
+}

@@ -1,0 +1,53 @@
+fn meal(hour: time.Hour, grams: Grams) -> Meal {
+  Meal { at: TimeOfDay { hour, minute: 0, second: 0, ms: 0 }, grams }
+}
+
+fn Tally.charge_all(edit self, served: Meal, pulse_size: Portion, ration: Portion) -> List<Int> {
+  var pulses = List<Int>()
+  while @charge(served, pulse_size, ration) is some(grams) { pulses.push(grams) }
+  pulses
+}
+
+test "a meal's last pulse is cut to fit, and each meal has its own count" {
+  var tally = Tally.new()
+  expect tally.charge_all(meal(8, 1200), 500, 2400) == [500, 500, 200]
+  expect tally.charge_all(meal(16, 1200), 5000, 2400) == [1200]
+}
+
+test "a meal that was moved, or a ration that was cut, gets only what's left of the ration" {
+  var tally = Tally.new()
+  expect tally.charge_all(meal(8, 1000), 1000, 2000) == [1000]
+  expect tally.charge_all(meal(9, 400), 500, 800) == []
+  expect tally.charge_all(meal(9, 1000), 500, 1600) == [500, 100]
+}
+
+test "the largest ration doesn't overflow" {
+  most = Portion(Int.max_value())
+  var tally = Tally.new()
+  expect tally.charge_all(meal(8, most), most - 1, most) == [most - 1, 1]
+  expect tally.charge_all(meal(9, most), most, most) == []
+}
+
+type Ending = confirmed | unconfirmed | refused
+type FewHours = Int where 8 <= it <= 10
+type SmallPortion = Int where 1 <= it <= 9
+
+test "however pulses end, the counts match them" (pulses: List<(FewHours, SmallPortion, Ending)>) {
+  var tally = Tally.new(), confirmed = 0, unconfirmed = 0
+  for (hour, size, ending) in pulses {
+    served = meal(hour, 10)
+    grams = tally.charge(served, size, 25) else continue
+    match ending {
+      :confirmed => {
+        tally.confirm(grams)
+        confirmed += grams
+      }
+      :unconfirmed => unconfirmed += grams
+      :refused => tally.refund(served.at, grams)
+    }
+  }
+
+  expect tally.confirmed_grams == confirmed and tally.unconfirmed_grams() == unconfirmed
+  expect confirmed + unconfirmed <= 25
+  expect json.decode_saved<Tally>(json.encode(tally)) == tally
+}
