@@ -1,0 +1,42 @@
+// Works out which of a pen's meals is being served, and how large it is.
+import time { Date, TimeOfDay }
+import zone { Zone }
+import ./ration { Grams, Meal, Portion }
+
+pub type MealTimes = List<TimeOfDay>
+  where not it.is_empty() and Set.of(it).size == it.size, "must list one or more different times"
+
+// Splits the ration evenly among the meals. The earlier ones get the odd grams.
+pub fn plan_meals(times: MealTimes, daily_ration: Portion) -> List<Meal> {
+  var meals = List<Meal>(), left: Grams = daily_ration
+  for done, at in times.sorted() {
+    grams = left.ceil_div(times.size - done)
+    meals.push(Meal { at, grams })
+    left -= grams
+  }
+
+  meals
+}
+
+// The farm's clock, and how long each meal is served for.
+pub data Calendar { zone: Zone, meal_window: Duration }
+
+// One meal on one day.
+pub data Serving { date: Date, meal: Meal }
+
+pub fn Calendar.date(self, now: Moment) -> Date { @zone.to_local(now).date }
+
+// A meal is served until its window closes, the next meal begins or the day ends. `meals` are in
+// the order of their times.
+pub fn Calendar.serving(self, meals: [Meal], now: Moment) -> Serving? {
+  date = @date(now)
+  meal = try meals.last_where(meal => 0s <= now - @start(date, meal.at))
+  if now - @start(date, meal.at) < @meal_window { Serving { date, meal } } else { none }
+}
+
+// When the clocks change, a time that's shown twice counts once, and one that's skipped comes late.
+fn Calendar.start(self, date: Date, at: TimeOfDay) -> Moment {
+  match @zone.to_moment(zone.LocalTime { date, time: at }) {
+    :unique(start) | :ambiguous(start, _) | :skipped(_, start) => start
+  }
+}

@@ -1,0 +1,45 @@
+import tzdata
+
+fn meals_at(times: [Str], daily_ration: Portion) -> List<Meal> {
+  plan_meals(times.map(text => TimeOfDay.parse(text) else panic("a bad time")), daily_ration)
+}
+
+// Names the meal that's being served in Oslo, where winter time is an hour ahead of UTC.
+fn served(times: [Str], now: Str) -> Text {
+  oslo = Calendar { zone: tzdata.load("Europe/Oslo") else panic("no zone"), meal_window: 1h }
+  serving = oslo.serving(meals_at(times, 900), time.parse(now) else panic("a bad time"))
+    else return "nothing"
+  "{serving.date} {serving.meal.at}"
+}
+
+test "the earlier meals get the odd grams, in whatever order they're listed" {
+  expect meals_at(["16:00", "08:00", "12:00"], 1001).map(meal => (meal.at.hour, meal.grams))
+    == [(8, 334), (12, 334), (16, 333)]
+}
+
+test "the meals add up to the ration" (first: TimeOfDay, others: Set<TimeOfDay>, ration: Portion) {
+  meals = plan_meals(others.union(Set.of([first])).keys(), ration)
+  expect meals.sum(meal => meal.grams) == ration
+  expect meals.all(meal => 0 <= meals[0].grams - meal.grams <= 1)
+}
+
+test "a meal is served from its time until its window closes" {
+  expect served(["08:00"], "2027-03-01T07:59:59+01:00") == "nothing"
+  expect served(["08:00"], "2027-03-01T08:00:00+01:00") == "2027-03-01 08:00:00"
+  expect served(["08:00"], "2027-03-01T08:59:59+01:00") == "2027-03-01 08:00:00"
+  expect served(["08:00"], "2027-03-01T09:00:00+01:00") == "nothing"
+}
+
+test "the next meal ends a meal early, and so does the farm's midnight" {
+  expect served(["08:20", "08:00"], "2027-03-01T08:20:00+01:00") == "2027-03-01 08:20:00"
+  expect served(["23:45"], "2027-03-01T23:59:59+01:00") == "2027-03-01 23:45:00"
+  expect served(["23:45"], "2027-03-02T00:00:00+01:00") == "nothing"
+  expect served(["00:00"], "2027-03-01T23:00:00Z") == "2027-03-02 00:00:00"
+}
+
+test "when the clocks change, a meal is neither lost nor served twice" {
+  expect served(["02:30"], "2027-03-28T03:29:00+02:00") == "nothing"
+  expect served(["02:30"], "2027-03-28T03:30:00+02:00") == "2027-03-28 02:30:00"
+  expect served(["02:30"], "2027-10-31T02:30:00+02:00") == "2027-10-31 02:30:00"
+  expect served(["02:30"], "2027-10-31T02:30:00+01:00") == "nothing"
+}
