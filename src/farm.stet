@@ -1,0 +1,115 @@
+// Reads and checks the manager's farm file.
+import json { Json }
+import settings
+import system { Setting }
+import time
+import tzdata
+import web
+import ./oxygen
+import ./ration { Meal, Portion }
+import ./schedule { Calendar, MealTimes }
+
+pub data Farm {
+  calendar: Calendar,
+  poll_interval: Duration,
+  pulse_timeout: Duration,
+  blowers: List<Blower>,
+}
+
+pub data Blower { name: Name, site: web.Site, pens: List<Pen> }
+
+pub data Pen {
+  name: Name,
+  probe: web.Site,
+  meals: List<Meal>,
+  pulse_grams: Portion,
+  daily_ration: Portion,
+  oxygen_limits: oxygen.Limits,
+}
+
+// A pen's name goes into the names of its files in the ledger.
+pub type Name = Text
+  where 1 <= it.size <= 64 and it.bytes.all(c => c.is_letter() or c.is_digit() or c is '-' | '_'),
+    "must be 1 to 64 ASCII letters, digits, - or _"
+
+pub fn Farm.pens(self) -> List<Pen> { @blowers.flat_map(blower => copy blower.pens) }
+
+// ## The file's format
+
+type Period = time.Seconds where it >= 1s, "must be at least 1"
+type MinLevel = F64 where 0.0 < it <= 50.0, "must be above 0, and at most 50"
+
+pub data FarmFile is Json {
+  time_zone: Text,
+  meal_window_seconds: Period = 1h,
+  poll_seconds: Period = 10s,
+  pulse_timeout_seconds: Period = 30s,
+  blowers: List<BlowerEntry>,
+}
+
+data BlowerEntry { name: Name, url: Setting, pens: List<PenEntry> }
+
+data PenEntry {
+  name: Name,
+  probe_url: Setting,
+  meal_times: MealTimes,
+  pulse_grams: Portion,
+  daily_ration_grams: Portion,
+  min_oxygen_mg_per_l: MinLevel,
+  max_reading_age_seconds: Period,
+}
+
+pub fn FarmFile.check(self) -> Farm {
+  zone = tzdata.load(@time_zone)
+    else fail settings.invalid("time_zone", "{@time_zone} isn't a zone's name, as Europe/Oslo is")
+  farm = Farm {
+    calendar: Calendar { zone, meal_window: @meal_window_seconds },
+    poll_interval: @poll_seconds,
+    pulse_timeout: @pulse_timeout_seconds,
+    blowers: @blowers.map(entry => entry.check()),
+  }
+
+  // A pen that's listed twice would get two rations, and a blower two pulses at once.
+  pen_names = farm.pens().map(pen => copy pen.name)
+  if pen_names.is_empty() { fail settings.invalid("pens", "there are none") }
+  refuse_repeats(pen_names)
+  refuse_repeats(@blowers.map(entry => copy entry.name))
+  refuse_repeats(@blowers.map(entry => "{entry.url}"))
+  farm
+}
+
+fn BlowerEntry.check(self) -> Blower {
+  Blower { name: @name, site: device_site(@name, @url), pens: @pens.map(entry => entry.check()) }
+}
+
+fn PenEntry.check(self) -> Pen {
+  Pen {
+    name: @name,
+    probe: device_site(@name, @probe_url),
+    meals: schedule.plan_meals(@meal_times, @daily_ration_grams),
+    pulse_grams: @pulse_grams,
+    daily_ration: @daily_ration_grams,
+    oxygen_limits: oxygen.Limits {
+      min_level: @min_oxygen_mg_per_l,
+      max_age: @max_reading_age_seconds,
+    },
+  }
+}
+
+fn device_site(owner: Name, address: Setting) -> web.Site {
+  url = settings.parse_url(address)
+    else fail settings.invalid("blowers", "{owner} needs an http or https URL")
+  web.site(url) catch e {
+    fail settings.invalid("blowers", "{owner} has a bad URL: {e}")
+  }
+}
+
+// Case is ignored, as it is in host names and on some disks.
+fn refuse_repeats(names: [Text]) {
+  var seen = Set<Text>()
+  for name in names {
+    if not seen.add(name.lower_ascii().trim_suffix("/")) {
+      fail settings.invalid("blowers", "{name} is listed twice")
+    }
+  }
+}
