@@ -9,15 +9,18 @@ pub type Portion = Int where it >= 1, "must be at least 1 gram"
 pub data Meal { at: TimeOfDay, grams: Grams }
 
 // A pulse counts as fed from before it's sent, so a crash can only leave these counts too high.
+// The fields have no defaults, so that a file that lacks one isn't read as a day without feed.
 pub type Tally {
-  pub readonly fed_grams: Grams = 0,
-  pub readonly confirmed_grams: Grams = 0,
-  grams_by_meal: Map<TimeOfDay, Grams> = Map(),
+  pub readonly fed_grams: Grams,
+  pub readonly confirmed_grams: Grams,
+  grams_by_meal: Map<TimeOfDay, Grams>,
 } where confirmed_grams <= fed_grams, "more is confirmed than was fed"
 
 pub Tally is Json { is_saved = true }
 
-pub fn Tally.new() -> Tally { Tally {} }
+pub fn Tally.new() -> Tally {
+  Tally { fed_grams: 0, confirmed_grams: 0, grams_by_meal: Map() }
+}
 
 pub fn Tally.unconfirmed_grams(self) -> Int { @fed_grams - @confirmed_grams }
 

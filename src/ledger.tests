@@ -1,0 +1,44 @@
+import system { FakeDisk }
+import time { TimeOfDay }
+import ./ration { Meal }
+
+with Fs, Disk, FileInfo, FileControl = FakeDisk.new()
+
+const monday = Date { year: 2027, month: 3, day: 1 }
+const tuesday = Date { year: 2027, month: 3, day: 2 }
+
+fn one_pulse() -> Tally {
+  var tally = Tally.new()
+  _ = tally.charge(Meal { at: TimeOfDay.from_ms_since_midnight(0), grams: 900 }, 500, 900)
+  tally
+}
+
+test "a tally outlasts a power cut, and belongs to one pen and one day" {
+  Ledger.open("ledger").save("A", monday, one_pulse())
+  Disk.restart(each(0..4))
+  ledger = Ledger.open("ledger")
+  expect ledger.load("A", monday) == one_pulse()
+  expect ledger.load("A", tuesday) == Tally.new() and ledger.load("B", monday) == Tally.new()
+  expect io.read_text("ledger/2027-03-01.A.json")
+    == `{"fed_grams":500,"confirmed_grams":0,"grams_by_meal":{"00:00:00":500}}` + "\n"
+}
+
+test "a damaged file isn't taken for a day without feed" {
+  ledger = Ledger.open("ledger")
+  io.save(
+    "ledger/2027-03-01.A.json",
+    each(
+      "",
+      `{}`,
+      `{"fed_grams":5`,
+      `{"fed_grams":-5,"confirmed_grams":0,"grams_by_meal":{}}`,
+      `{"fed_grams":5,"confirmed_grams":6,"grams_by_meal":{}}`,
+    ),
+  )
+  expect ledger.load("A", monday) fails Damaged { .. }
+}
+
+test "only one run at a time has a ledger" {
+  _first = Ledger.open("ledger")
+  expect Ledger.open("ledger") fails io.Error { reason: :busy, .. }
+}
