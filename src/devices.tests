@@ -1,0 +1,46 @@
+const device = web.site("http://device.test/one")
+
+fn reading_from(status: u16, body: Str) -> Reading {
+  with Http = web.FakeHttp { replies: [web.reply(status, body)] } { read_probe(device) }
+}
+
+test "a probe's reading is dated by its age" {
+  asked = Instant.now()
+  reading = reading_from(200, `{"mg_per_l": 7.25, "age_seconds": 12.5, "celsius": 9}`)
+  expect reading == Reading { level: 7.25, measured: asked.minus(12.5s) }
+}
+
+test "a reply that makes no sense isn't a reading" {
+  expect reading_from(500, `{"mg_per_l": 8, "age_seconds": 0}`) fails _
+  body = each(
+    `{"mg_per_l": 65535, "age_seconds": 0}`,
+    `{"mg_per_l": 8, "age_seconds": -1}`,
+    `{"mg_per_l": null, "age_seconds": 0}`,
+    `{"mg_per_l": 8}`,
+    "<html>",
+  )
+  expect reading_from(200, body) fails _
+}
+
+fn outcome_of_status(status: u16) -> Outcome {
+  var http = web.FakeHttp { replies: [web.reply(status)] }
+  answer = with Http = edit http { send_pulse(device, "A", 500, 30s) }
+  expect http.sent.size == 1
+  outcome(answer)
+}
+
+test outcome_of_status {
+  200 => :confirmed
+  204 => :confirmed
+  202 => :unconfirmed
+  307 => :unconfirmed
+  409 => :refused
+  429 => :refused
+  500 => :unconfirmed
+  503 => :unconfirmed
+}
+
+test "a pulse with no answer may have gone out, unless it was never sent" {
+  expect outcome(:timed_out) == :unconfirmed and outcome(:lost(:no_response)) == :unconfirmed
+  expect outcome(:not_sent(:timed_out)) == :refused
+}
