@@ -2,8 +2,12 @@
 //
 // Feeds the pens that the file FARM lists.
 import cli
+import client
 import settings
+import sockets
+import tasks
 import ./farm { Farm, FarmFile }
+import ./monitor { LatestReadings, Readings }
 
 // Feeds a fish farm's pens until it's stopped, and then reports what each received.
 data Options {
@@ -29,9 +33,17 @@ fn log_plan(plan: Farm) {
   }
 }
 
+// Runs a task for each probe, until it's canceled.
+fn work(plan: Farm) {
+  with Readings = LatestReadings.new(), Http = client.new_pool(quiet: true) {
+    _ = tasks.map(plan.pens(), pen => monitor.watch(pen, plan.poll_interval))
+  }
+}
+
 fn main() -> u8 {
   _ = cli.read<Options>("penfeed") catch e { return cli.report(e) }
   plan = load_farm() catch e { return settings.report(e) }
   log_plan(plan)
+  _ = sockets.until_signal([:int, :term, :hup], 5s, () => work(plan))
   0
 }

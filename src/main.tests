@@ -1,9 +1,7 @@
-// These tests run the real main on a simulated machine.
+// Tests of the farm file. feeding.tests has those of a farm at work.
 import server/scenarios { CommandResult, run_command }
 
 with scenarios
-
-// ## The farm file
 
 const small_farm = `
   {"time_zone": "Europe/Oslo", "blowers": [
@@ -53,8 +51,4 @@ test "a mistake in the farm file is named, and nothing starts" {
 test "a farm needs a pen" {
   result = run_with_farm(`{"time_zone": "UTC", "blowers": []}`)
   expect result.exit_code == 2 and result.stderr.contains("there are none")
-}
-
-test "the plan is logged at the start" {
-  expect run_with_farm(small_farm).stderr.contains(`"A": 1501 g is planned for 08:00:00`)
 }

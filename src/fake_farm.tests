@@ -1,0 +1,75 @@
+// Plays a farm's devices for the real main, on a simulated network, disk and clock.
+//
+// Pens A and B share the blower "north", and pen C has "south". A scene begins at 09:00 UTC on
+// 2027-03-01. Each pen has meals of 1,200 g at 09:01 and 15:00, in pulses of 500 g.
+import server/scenarios {
+  FakeResponse, HostProcess, PeerRequest, Peers, checkpoint, peer_address, start_command, wait,
+}
+import time
+import ./main
+
+pub type Probe = reads(F64) | frozen(since: Moment) | dead
+
+pub shared type FakeFarm {
+  pub probes: Map<Text, Probe> = Map(),  // A probe that isn't listed reads 9 mg/L.
+}
+
+pub FakeFarm is Peers {
+  fn respond(edit self, request: PeerRequest) -> FakeResponse {
+    match request.route {
+      ["GET", pen] => @answer_poll(pen, request.at)
+      else => panic("a call that no device knows")
+    }
+  }
+}
+
+fn FakeFarm.answer_poll(self, pen: Str, now: Moment) -> FakeResponse {
+  (level, age) = match @probes.get(pen) else Probe.reads(9.0) {
+    :reads(level) => (level, 0s)
+    :frozen(since) => (9.0, now - since)
+    :dead => return FakeResponse { status: 500 }
+  }
+
+  FakeResponse { body: "\{\"mg_per_l\": {level}, \"age_seconds\": {age.float_seconds()}\}" }
+}
+
+fn pen_entry(name: Str) -> Text {
+  """
+    \{"name": "{name}", "probe_url": "{peer_address("probes")}/{name}",
+     "meal_times": ["09:01", "15:00"], "pulse_grams": 500, "daily_ration_grams": 2400,
+     "min_oxygen_mg_per_l": 6.5, "max_reading_age_seconds": 45\}
+    """
+}
+
+fn blower_entry(name: Str, pens: [Str]) -> Text {
+  """
+    \{"name": "{name}", "url": "{peer_address(name)}/pulse",
+     "pens": [{pens.map(pen => pen_entry(pen)).join(", ")}]\}
+    """
+}
+
+pub fn farm_file() -> Text {
+  """
+    \{"time_zone": "UTC", "meal_window_seconds": 480,
+     "blowers": [{blower_entry("north", ["A", "B"])}, {blower_entry("south", ["C"])}]\}
+    """
+}
+
+pub fn with_farm(scene: fn()) {
+  scenarios.run(main.main, autostart: false, files: [("farm.json", farm_file())], scene)
+}
+
+pub fn start_feeding() -> HostProcess { start_command("farm.json") }
+
+pub fn stop_feeding(process: HostProcess) {
+  process.signal(:term)
+  expect process.wait_for_exit(2m) == 0
+}
+
+pub fn farm_time() -> Moment { Moment.from_ms(checkpoint().at) }
+
+// Lets time pass until the clock shows this time, such as "09:05", on the current day.
+pub fn wait_until(clock_time: Str) {
+  at = time.TimeOfDay.parse(clock_time) else panic("a bad time")
+  wait(time.date(farm_time()).at(at) - farm_time())
+}
