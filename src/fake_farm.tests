@@ -10,7 +10,13 @@ import ./main
 
 pub type Probe = reads(F64) | frozen(since: Moment) | dead
 
+pub data Blown { pen: Text, grams: Int, at: Moment }
+
+const pulse_time = 5s
+
 pub shared type FakeFarm {
+  pub blown: List<Blown> = [],
+  pub busy_until: Map<Text, Moment> = Map(),
   pub probes: Map<Text, Probe> = Map(),  // A probe that isn't listed reads 9 mg/L.
 }
 
@@ -18,6 +24,7 @@ pub FakeFarm is Peers {
   fn respond(edit self, request: PeerRequest) -> FakeResponse {
     match request.route {
       ["GET", pen] => @answer_poll(pen, request.at)
+      ["POST", "pulse"] => @answer_pulse(request)
       else => panic("a call that no device knows")
     }
   }
@@ -31,6 +38,23 @@ fn FakeFarm.answer_poll(self, pen: Str, now: Moment) -> FakeResponse {
   }
 
   FakeResponse { body: "\{\"mg_per_l\": {level}, \"age_seconds\": {age.float_seconds()}\}" }
+}
+
+fn FakeFarm.answer_pulse(edit self, request: PeerRequest) -> FakeResponse {
+  (pen, now) = (request.text_at("pen"), request.at)
+  expect request.peer == if pen == "C" { "south" } else { "north" }
+  expect now >= (@busy_until.get(request.peer) else now)  // A blower serves one pen at a time.
+  @busy_until[request.peer] = now + pulse_time
+  @blown.push(Blown { pen, grams: request.int_at("grams"), at: now })
+
+  today = @blown.filter(pulse => pulse.pen == pen and time.date(pulse.at) == time.date(now))
+  expect today.sum(pulse => pulse.grams) <= 2400  // No pen gets more than its ration.
+  FakeResponse { delay_ms: pulse_time.ms() }
+}
+
+// The size of each pulse that has gone out to this pen.
+pub fn FakeFarm.pulses(self, pen: Str) -> List<Int> {
+  @blown.filter(pulse => pulse.pen == pen).map(pulse => pulse.grams)
 }
 
 fn pen_entry(name: Str) -> Text {
@@ -59,7 +83,7 @@ pub fn with_farm(scene: fn()) {
   scenarios.run(main.main, autostart: false, files: [("farm.json", farm_file())], scene)
 }
 
-pub fn start_feeding() -> HostProcess { start_command("farm.json") }
+pub fn start_feeding() -> HostProcess { start_command("farm.json --ledger ledger") }
 
 pub fn stop_feeding(process: HostProcess) {
   process.signal(:term)

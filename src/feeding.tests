@@ -1,8 +1,102 @@
 // Scenes of the whole program at work, on the farm that fake_farm.tests describes.
-import server/scenarios { Peers }
-import ./fake_farm { FakeFarm, farm_time, start_feeding, stop_feeding, wait_until, with_farm }
+import server/scenarios { Peers, move_clock, set_disk_fault, wait }
+import ./fake_farm {
+  FakeFarm, Probe, farm_time, start_feeding, stop_feeding, wait_until, with_farm,
+}
 
 with scenarios, Peers = FakeFarm {}
+
+const whole_meal: List<Int> = [500, 500, 200]
+
+fn pulses(pen: Str) -> List<Int> { Peers.pulses(pen) }
+
+// ## Meals
+
+test "pens that share a blower take turns, and blowers work side by side" {
+  with_farm(() => {
+    process = start_feeding()
+    wait_until("09:00:59")
+    expect Peers.blown.is_empty()
+    wait_until("09:01:02")
+    expect pulses("A") == [500] and pulses("B") == [] and pulses("C") == [500]
+    wait_until("09:03")
+    expect Peers.blown.map(pulse => copy pulse.pen).filter(pen => pen != "C").join("") == "ABABAB"
+    expect ["A", "B", "C"].all(pen => pulses(pen) == whole_meal)
+    stop_feeding(process)
+  })
+}
+
+test "each day has its own ration, even if the clock goes back to an earlier one" {
+  with_farm(() => {
+    process = start_feeding()
+    wait_until("09:02")
+    for (jump, meals) in [(6h, 2), (18h, 3), (-24h, 3), (6h, 3), (24h, 4)] {
+      move_clock(jump)
+      wait(1m)
+      expect pulses("A").sum() == 1200 * meals
+    }
+
+    stop_feeding(process)
+  })
+}
+
+// ## Oxygen
+
+test "a pen with a low, old or missing reading waits for a safe one, while the others eat" {
+  with_farm(() => {
+    Peers.probes["A"] = each(Probe.reads(6.4), Probe.frozen(farm_time()), Probe.dead)
+    process = start_feeding()
+    wait_until("09:03")
+    expect pulses("A") == [] and pulses("B") == whole_meal and pulses("C") == whole_meal
+    Peers.probes["A"] = :reads(6.5)
+    wait_until("09:04")
+    expect pulses("A") == whole_meal
+    stop_feeding(process)
+  })
+}
+
+test "a safe reading lasts until it's too old, once the probe has died" {
+  with_farm(() => {
+    process = start_feeding()
+    wait_until("09:00:25")
+    Peers.probes["A"] = :dead
+    wait_until("09:03")
+    expect pulses("A") == [500] and pulses("B") == whole_meal
+    stop_feeding(process)
+  })
+}
+
+test "a low reading stops a meal midway, and the rest isn't made up after its window" {
+  with_farm(() => {
+    process = start_feeding()
+    wait_until("09:01:02")
+    Peers.probes["A"] = :reads(4.0)
+    wait_until("09:09")
+    Peers.probes.clear()
+    wait_until("09:10")
+    expect pulses("A") == [500]
+    move_clock(5h + 50m)
+    wait(1m)
+    expect pulses("A") == [500] + whole_meal
+    stop_feeding(process)
+  })
+}
+
+test "a low reading that arrives while a pulse is being saved still stops it" {
+  with_farm(() => {
+    process = start_feeding()
+    wait_until("09:00:59")
+    Peers.probes["C"] = :reads(4.0)
+    set_disk_fault(:slow(8s))
+    wait_until("09:02")
+    expect pulses("C") == []
+    set_disk_fault(:ok)
+    Peers.probes.clear()
+    wait_until("09:03")
+    expect pulses("C") == whole_meal
+    stop_feeding(process)
+  })
+}
 
 // ## The log
 

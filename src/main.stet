@@ -1,20 +1,24 @@
-// penfeed FARM
+// penfeed FARM --ledger FOLDER
 //
-// Feeds the pens that the file FARM lists.
+// Feeds the pens that the file FARM lists, and keeps count of their feed in FOLDER.
 import cli
-import client
+import io
 import settings
 import sockets
-import tasks
+import ./dispatch
 import ./farm { Farm, FarmFile }
-import ./monitor { LatestReadings, Readings }
+import ./ledger { Ledger }
+
+// How long a shutdown may take once the last pulse has ended.
+const time_to_finish = 30s
 
 // Feeds a fish farm's pens until it's stopped, and then reports what each received.
 data Options {
-  farm: cli.File,  // the JSON file that lists the blowers and their pens
+  farm: cli.File,    // the JSON file that lists the blowers and their pens
+  ledger: cli.File,  // where to keep count of each day's feed
 }
 
-Options is cli.Cli { farm as "FARM" }
+Options is cli.Cli { farm as "FARM", ledger as "--ledger FOLDER" }
 
 fn load_farm() -> Farm {
   file = settings.load(() => {
@@ -33,17 +37,19 @@ fn log_plan(plan: Farm) {
   }
 }
 
-// Runs a task for each probe, until it's canceled.
-fn work(plan: Farm) {
-  with Readings = LatestReadings.new(), Http = client.new_pool(quiet: true) {
-    _ = tasks.map(plan.pens(), pen => monitor.watch(pen, plan.poll_interval))
-  }
-}
-
 fn main() -> u8 {
-  _ = cli.read<Options>("penfeed") catch e { return cli.report(e) }
+  options = cli.read<Options>("penfeed") catch e { return cli.report(e) }
   plan = load_farm() catch e { return settings.report(e) }
+  records = Ledger.open(options.ledger.path()) catch e {
+    if e.reason is :busy {
+      return io.report(1, "penfeed: another run is using this ledger")
+    }
+
+    return io.report(1, "penfeed: can't open the ledger: {e}")
+  }
+
   log_plan(plan)
-  _ = sockets.until_signal([:int, :term, :hup], 5s, () => work(plan))
+  grace = plan.pulse_timeout + time_to_finish
+  _ = sockets.until_signal([:int, :term, :hup], grace, () => dispatch.run(plan, records))
   0
 }

@@ -35,7 +35,7 @@ table Mistake     | right: Str             | wrong: Str                      | m
 fn run_with_farm(file: Str) -> CommandResult {
   var result = CommandResult {}
   scenarios.run(main, autostart: false, files: [("farm.json", file)], () => {
-    result = run_command("farm.json")
+    result = run_command("farm.json --ledger ledger")
   })
 
   result

@@ -1,0 +1,89 @@
+// Feeds one pen, a pulse at a time. This is the only module that sends pulses.
+import tasks
+import time { Date }
+import web
+import ./devices { Outcome }
+import ./farm { Farm, Pen }
+import ./ledger { Ledger }
+import ./monitor
+import ./ration { Portion, Tally }
+import ./schedule { Serving }
+
+data Day { date: Date, tally: Tally }
+data Pulse { grams: Portion, outcome: Outcome }
+
+pub type Feeder { pen: Pen, blower: web.Site, day: Day? = none }
+
+pub fn Feeder.new(take pen: Pen, take blower: web.Site) -> Feeder { Feeder { pen, blower } }
+
+// Sends the pen one pulse if it's due one and may have it, and returns how that ended.
+pub fn Feeder.take_turn(edit self, plan: Farm, records: Ledger) -> Outcome? {
+  serving = try plan.calendar.serving(@pen.meals, Clock.now())
+  if not may_start(@pen, serving, plan) { return none }
+  pulse = try (@serve(serving, plan, records) catch e {
+    Log.line("{@pen.name}: not fed, since the ledger can't be kept: {e}")
+    none
+  })
+
+  pulse.outcome
+}
+
+fn Feeder.serve(edit self, serving: Serving, plan: Farm, records: Ledger) -> Pulse? {
+  if @day?.date != serving.date {
+    @day = Day { date: serving.date, tally: records.load(@pen.name, serving.date) }
+  }
+
+  edit day = @day else panic("the day was just loaded")
+  feed_pulse(edit day.tally, @pen, @blower, serving, plan, records)
+}
+
+fn may_start(pen: Pen, serving: Serving, plan: Farm) -> Bool {
+  plan.calendar.serving(pen.meals, Clock.now()) == serving
+    and monitor.verdict(pen) is :safe
+    and not tasks.is_canceled()
+}
+
+// Returns none if no pulse was asked for. Fails, with nothing sent, if the pulse can't be saved.
+fn feed_pulse(
+  edit tally: Tally,
+  pen: Pen,
+  blower: web.Site,
+  serving: Serving,
+  plan: Farm,
+  records: Ledger,
+) -> Pulse? {
+  var charged = copy tally
+  grams = try charged.charge(serving.meal, pen.pulse_grams, pen.daily_ration)
+  tasks.uncanceled(forever, () => records.save(pen.name, serving.date, charged))
+  tally = charged
+
+  // A low reading, the end of the meal or a signal may have come while the disk was busy.
+  if not may_start(pen, serving, plan) {
+    tally.refund(serving.meal.at, grams)
+    save_settled(tally, pen, serving.date, records)
+    return none
+  }
+
+  // A shutdown waits for the answer, since hanging up wouldn't stop the pellets.
+  answer = tasks.uncanceled(forever, () => {
+    devices.send_pulse(blower, pen.name, grams, plan.pulse_timeout)
+  })
+
+  outcome = devices.outcome(answer)
+  match outcome {
+    :confirmed => tally.confirm(grams)
+    :refused => tally.refund(serving.meal.at, grams)
+    :unconfirmed => {}
+  }
+
+  Log.line("{pen.name}: a pulse of {grams} g was {outcome}: {answer}")
+  if outcome is not :unconfirmed { save_settled(tally, pen, serving.date, records) }
+  Pulse { grams, outcome }
+}
+
+// If this fails, the ledger just has the pulse as unconfirmed until the next save.
+fn save_settled(tally: Tally, pen: Pen, date: Date, records: Ledger) {
+  tasks.uncanceled(forever, () => records.save(pen.name, date, tally)) catch e {
+    Log.line("{pen.name}: the ledger may still have the last pulse as unconfirmed: {e}")
+  }
+}
