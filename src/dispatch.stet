@@ -22,12 +22,22 @@ pub fn run(plan: Farm, records: Ledger) {
 
 fn work_blower(blower: Blower, plan: Farm, records: Ledger) {
   var feeders = blower.pens.map(pen => Feeder.new(pen, blower.site))
+  wait_out_pulse(blower, plan)  // An earlier run may have been killed in the middle of one.
   while not tasks.is_canceled() {
     var was_idle = true
     for edit feeder in feeders {
-      if feeder.take_turn(plan, records) == :confirmed { was_idle = false }
+      outcome = feeder.take_turn(plan, records) else continue
+      was_idle = false
+      if outcome is :unconfirmed { wait_out_pulse(blower, plan) }
     }
 
     if was_idle { _ = tasks.sleep(idle_interval) }
   }
+}
+
+// Leaves the blower alone for as long as a pulse can take. A cancel ends this wait early, but then
+// no pulse starts.
+fn wait_out_pulse(blower: Blower, plan: Farm) {
+  Log.line("{blower.name}: waiting {plan.pulse_timeout}, in case a pulse is still running")
+  _ = tasks.sleep(plan.pulse_timeout)
 }

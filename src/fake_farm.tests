@@ -10,11 +10,16 @@ import ./main
 
 pub type Probe = reads(F64) | frozen(since: Moment) | dead
 
+// What a blower does with a pen's pulses. All but `jammed` send the pellets.
+pub type Pipe = clear | jammed | hangs_up | reports_an_error | never_answers
+
 pub data Blown { pen: Text, grams: Int, at: Moment }
 
 const pulse_time = 5s
 
 pub shared type FakeFarm {
+  pub pipes: Map<Text, Pipe> = Map(),  // A pipe that isn't listed is clear.
+  pub refused_at: List<Moment> = [],
   pub blown: List<Blown> = [],
   pub busy_until: Map<Text, Moment> = Map(),
   pub probes: Map<Text, Probe> = Map(),  // A probe that isn't listed reads 9 mg/L.
@@ -44,12 +49,24 @@ fn FakeFarm.answer_pulse(edit self, request: PeerRequest) -> FakeResponse {
   (pen, now) = (request.text_at("pen"), request.at)
   expect request.peer == if pen == "C" { "south" } else { "north" }
   expect now >= (@busy_until.get(request.peer) else now)  // A blower serves one pen at a time.
-  @busy_until[request.peer] = now + pulse_time
+  pipe = @pipes.get(pen) else Pipe.clear
+  if pipe is :jammed {
+    @refused_at.push(now)
+    return FakeResponse { status: 409 }
+  }
+
+  // A pulse that goes wrong takes nearly all the time that it's allowed.
+  @busy_until[request.peer] = now + if pipe is :clear { pulse_time } else { 29s }
   @blown.push(Blown { pen, grams: request.int_at("grams"), at: now })
 
   today = @blown.filter(pulse => pulse.pen == pen and time.date(pulse.at) == time.date(now))
   expect today.sum(pulse => pulse.grams) <= 2400  // No pen gets more than its ration.
-  FakeResponse { delay_ms: pulse_time.ms() }
+  match pipe {
+    :hangs_up => FakeResponse { status: 0 }
+    :reports_an_error => FakeResponse { status: 500 }
+    :never_answers => FakeResponse { delay_ms: 1h.ms() }
+    :clear | :jammed => FakeResponse { delay_ms: pulse_time.ms() }
+  }
 }
 
 // The size of each pulse that has gone out to this pen.

@@ -12,20 +12,39 @@ import ./schedule { Serving }
 data Day { date: Date, tally: Tally }
 data Pulse { grams: Portion, outcome: Outcome }
 
-pub type Feeder { pen: Pen, blower: web.Site, day: Day? = none }
+const first_retry_delay = 5s
+const max_retry_delay = 2m
+
+pub type Feeder {
+  pen: Pen,
+  blower: web.Site,
+  day: Day? = none,
+  next_try: MonotonicTime = MonotonicTime.distant_past(),
+  retry_delay: Duration = first_retry_delay,
+}
 
 pub fn Feeder.new(take pen: Pen, take blower: web.Site) -> Feeder { Feeder { pen, blower } }
 
 // Sends the pen one pulse if it's due one and may have it, and returns how that ended.
 pub fn Feeder.take_turn(edit self, plan: Farm, records: Ledger) -> Outcome? {
   serving = try plan.calendar.serving(@pen.meals, Clock.now())
-  if not may_start(@pen, serving, plan) { return none }
-  pulse = try (@serve(serving, plan, records) catch e {
+  if Clock.monotonic() < @next_try or not may_start(@pen, serving, plan) { return none }
+  sent = @serve(serving, plan, records) catch e {
     Log.line("{@pen.name}: not fed, since the ledger can't be kept: {e}")
-    none
-  })
+    @back_off()
+    return none
+  }
 
+  pulse = try sent
+  if pulse.outcome is :confirmed { @retry_delay = first_retry_delay } else { @back_off() }
   pulse.outcome
+}
+
+// The pen waits, and not its blower, since the fault may be in this pen's pipe alone. A retry is an
+// ordinary turn, so the oxygen and the ration are checked again.
+fn Feeder.back_off(edit self) {
+  @next_try = Clock.monotonic() + @retry_delay
+  @retry_delay = min(@retry_delay * 2, max_retry_delay)
 }
 
 fn Feeder.serve(edit self, serving: Serving, plan: Farm, records: Ledger) -> Pulse? {

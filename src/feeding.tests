@@ -1,7 +1,10 @@
 // Scenes of the whole program at work, on the farm that fake_farm.tests describes.
-import server/scenarios { Peers, move_clock, set_disk_fault, wait }
+import server/scenarios {
+  Peers, move_clock, power_loss, read_file, remove_file, run_command, set_disk_fault, set_peer,
+  wait, write_file,
+}
 import ./fake_farm {
-  FakeFarm, Probe, farm_time, start_feeding, stop_feeding, wait_until, with_farm,
+  FakeFarm, Pipe, Probe, farm_time, start_feeding, stop_feeding, wait_until, with_farm,
 }
 
 with scenarios, Peers = FakeFarm {}
@@ -94,6 +97,128 @@ test "a low reading that arrives while a pulse is being saved still stops it" {
     Peers.probes.clear()
     wait_until("09:03")
     expect pulses("C") == whole_meal
+    stop_feeding(process)
+  })
+}
+
+// ## Failures of a blower
+
+test "a refused pulse is retried less and less often, until the meal's window closes" {
+  with_farm(() => {
+    Peers.pipes["C"] = :jammed
+    process = start_feeding()
+    wait_until("09:09")
+    Peers.pipes.clear()
+    wait_until("09:12")
+    tries = copy Peers.refused_at
+    expect tries.size == 8 and pulses("C") == []
+    for i, gap in [5s, 10s, 20s, 40s, 80s, 120s, 120s] {
+      expect gap <= tries[i + 1] - tries[i] <= gap + 1.5s
+    }
+
+    stop_feeding(process)
+  })
+}
+
+test "a jammed pipe or a dead blower holds up no other pen, and costs its own no feed" {
+  with_farm(() => {
+    Peers.pipes["A"] = :jammed
+    set_peer("south", :down)
+    process = start_feeding()
+    wait_until("09:01:20")
+    expect pulses("A") == [] and pulses("B") == whole_meal and pulses("C") == []
+    Peers.pipes.clear()
+    set_peer("south", :ok)
+    wait_until("09:03")
+    expect pulses("A") == whole_meal and pulses("C") == whole_meal
+    stop_feeding(process)
+  })
+}
+
+test "a retry waits for safe oxygen too" {
+  with_farm(() => {
+    Peers.pipes["C"] = :jammed
+    process = start_feeding()
+    wait_until("09:01:20")
+    Peers.probes["C"] = :reads(4.0)
+    Peers.pipes.clear()
+    wait_until("09:03")
+    expect pulses("C") == []
+    stop_feeding(process)
+  })
+}
+
+test "an unconfirmed pulse counts as fed, and is waited out before the next pen's" {
+  with_farm(() => {
+    Peers.pipes["A"] = each(Pipe.hangs_up, Pipe.reports_an_error, Pipe.never_answers)
+    process = start_feeding()
+    wait_until("09:08")
+    expect pulses("A") == whole_meal and pulses("B") == whole_meal
+    stop_feeding(process)
+  })
+}
+
+// ## Restarts and the ledger
+
+test "after a power cut in the middle of a pulse, the next run sends just the rest" {
+  with_farm(() => {
+    _ = start_feeding()
+    wait_until("09:01:02")
+    power_loss()
+    process = start_feeding()
+    wait_until("09:03")
+    expect ["A", "B", "C"].all(pen => pulses(pen) == whole_meal)
+    stop_feeding(process)
+  })
+}
+
+test "a meal that's moved after it was eaten doesn't bring a second ration" {
+  with_farm(() => {
+    for (first_meal, until) in [("09:01", "09:02"), ("09:03", "09:04"), ("09:05", "09:06")] {
+      write_file("farm.json", fake_farm.farm_file().replace("09:01", first_meal))
+      process = start_feeding()
+      wait_until(until)
+      stop_feeding(process)
+    }
+
+    expect pulses("A") == whole_meal + whole_meal
+  })
+}
+
+test "nothing is fed while it can't be saved" {
+  with_farm(() => {
+    process = start_feeding()
+    wait_until("09:00:50")
+    set_disk_fault(each(:full, :error))
+    wait_until("09:02")
+    expect Peers.blown.is_empty() and process.stderr().contains("the ledger can't be kept")
+    set_disk_fault(:ok)
+    wait_until("09:04")
+    expect ["A", "B", "C"].all(pen => pulses(pen) == whole_meal)
+    stop_feeding(process)
+  })
+}
+
+test "a damaged file stops only its own pen, until it's dealt with" {
+  with_farm(() => {
+    write_file("ledger/2027-03-01.A.json", "oops")
+    process = start_feeding()
+    wait_until("09:02")
+    expect pulses("A") == [] and pulses("B") == whole_meal
+    expect read_file("ledger/2027-03-01.A.json") == "oops"
+    remove_file("ledger/2027-03-01.A.json")
+    wait_until("09:04")
+    expect pulses("A") == whole_meal
+    stop_feeding(process)
+  })
+}
+
+test "a second run on the same ledger refuses to start" {
+  with_farm(() => {
+    process = start_feeding()
+    wait(1s)
+    second = run_command("farm.json --ledger ledger")
+    expect second.exit_code == 1 and second.stderr.contains("another run")
     stop_feeding(process)
   })
 }
