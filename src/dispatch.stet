@@ -6,22 +6,36 @@ import ./farm { Blower, Farm }
 import ./feeder { Feeder }
 import ./ledger { Ledger }
 import ./monitor { LatestReadings, Readings }
+import ./report { PenReport }
 
 // An idle blower looks for work this often, and so it also follows a clock that has been set.
 const idle_interval = 1s
 
-// Feeds the farm until the task is canceled.
-pub fn run(plan: Farm, records: Ledger) {
+// Feeds the farm until the task is canceled and the running pulses have ended. Returns a report on
+// each pen, in the farm file's order.
+pub fn run(plan: Farm, records: Ledger) -> List<PenReport> {
+  var by_blower = plan.blowers.map(blower => blower.pens.map(pen => Feeder.new(pen, blower.site)))
   with Readings = LatestReadings.new(), Http = client.new_pool(quiet: true) {
     _ = tasks.all(
-      () => tasks.map(plan.blowers, blower => work_blower(blower, plan, records)),
+      () => tasks.each(edit by_blower, (i, feeders) => {
+        work_blower(plan.blowers[i], edit feeders, plan, records)
+      }),
       () => tasks.map(plan.pens(), pen => monitor.watch(pen, plan.poll_interval)),
     )
   }
+
+  today = plan.calendar.date(Clock.now())
+  var reports = List<PenReport>()
+  for edit feeders in by_blower {
+    for edit feeder in feeders {
+      reports.push(tasks.uncanceled(forever, () => feeder.report(today, records)))
+    }
+  }
+
+  reports
 }
 
-fn work_blower(blower: Blower, plan: Farm, records: Ledger) {
-  var feeders = blower.pens.map(pen => Feeder.new(pen, blower.site))
+fn work_blower(blower: Blower, edit feeders: [Feeder], plan: Farm, records: Ledger) {
   wait_out_pulse(blower, plan)  // An earlier run may have been killed in the middle of one.
   while not tasks.is_canceled() {
     var was_idle = true

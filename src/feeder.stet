@@ -7,6 +7,7 @@ import ./farm { Farm, Pen }
 import ./ledger { Ledger }
 import ./monitor
 import ./ration { Portion, Tally }
+import ./report { PenReport, RunTotal }
 import ./schedule { Serving }
 
 data Day { date: Date, tally: Tally }
@@ -19,6 +20,7 @@ pub type Feeder {
   pen: Pen,
   blower: web.Site,
   day: Day? = none,
+  run: RunTotal = RunTotal {},
   next_try: MonotonicTime = MonotonicTime.distant_past(),
   retry_delay: Duration = first_retry_delay,
 }
@@ -36,6 +38,8 @@ pub fn Feeder.take_turn(edit self, plan: Farm, records: Ledger) -> Outcome? {
   }
 
   pulse = try sent
+  if pulse.outcome is not :refused { @run.fed_grams += pulse.grams }
+  if pulse.outcome is :unconfirmed { @run.unconfirmed_grams += pulse.grams }
   if pulse.outcome is :confirmed { @retry_delay = first_retry_delay } else { @back_off() }
   pulse.outcome
 }
@@ -47,11 +51,18 @@ fn Feeder.back_off(edit self) {
   @retry_delay = min(@retry_delay * 2, max_retry_delay)
 }
 
-fn Feeder.serve(edit self, serving: Serving, plan: Farm, records: Ledger) -> Pulse? {
-  if @day?.date != serving.date {
-    @day = Day { date: serving.date, tally: records.load(@pen.name, serving.date) }
-  }
+pub fn Feeder.report(edit self, date: Date, records: Ledger) -> PenReport {
+  _ = @turn_to(date, records) catch e { Log.line("{@pen.name}: can't read the ledger: {e}") }
+  today = if @day is some(day) and day.date == date { copy day.tally } else { none }
+  PenReport { pen: @pen.name, run: @run, date, today, daily_ration: @pen.daily_ration }
+}
 
+fn Feeder.turn_to(edit self, date: Date, records: Ledger) {
+  if @day?.date != date { @day = Day { date, tally: records.load(@pen.name, date) } }
+}
+
+fn Feeder.serve(edit self, serving: Serving, plan: Farm, records: Ledger) -> Pulse? {
+  @turn_to(serving.date, records)
   edit day = @day else panic("the day was just loaded")
   feed_pulse(edit day.tally, @pen, @blower, serving, plan, records)
 }

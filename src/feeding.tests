@@ -223,6 +223,72 @@ test "a second run on the same ledger refuses to start" {
   })
 }
 
+// ## Shutting down
+
+test "a shutdown waits for the running pulses, starts no other, and reports every pen" {
+  with_farm(() => {
+    Peers.pipes["C"] = :never_answers
+    process = start_feeding()
+    wait_until("09:01:02")
+    process.signal(each(:term, :int, :hup))
+    expect process.wait_for_exit(31s) == 0 and Peers.blown.size == 2
+    expect process.stdout() == """
+      A: 500 g in this run, 500 g of 2400 g on 2027-03-01
+      B: 0 g in this run, 0 g of 2400 g on 2027-03-01
+      C: 500 g (500 g unconfirmed) in this run, 500 g of 2400 g (500 g unconfirmed) on 2027-03-01
+
+      """
+  })
+}
+
+test "a pulse that's being saved when the signal comes is neither sent nor counted" {
+  with_farm(() => {
+    process = start_feeding()
+    wait_until("09:00:59")
+    set_disk_fault(:slow(2s))
+    wait_until("09:01:02")
+    stop_feeding(process)
+    expect Peers.blown.is_empty()
+    expect read_file("ledger/2027-03-01.A.json") is some(saved) and saved.contains(`"fed_grams":0`)
+    expect process.stdout().count(": 0 g in this run, 0 g of 2400 g on") == 3
+  })
+}
+
+test "the report has all of this run's days, and all of today's runs, but no refused pulse" {
+  with_farm(() => {
+    Peers.pipes["B"] = :jammed
+    first = start_feeding()
+    wait_until("09:02")
+    move_clock(24h)
+    wait_until("09:03")
+    stop_feeding(first)
+    expect first.stdout().contains("A: 2400 g in this run, 1200 g of 2400 g on 2027-03-02\n")
+    expect first.stdout().contains("B: 0 g in this run, 0 g of 2400 g on 2027-03-02\n")
+
+    second = start_feeding()
+    wait(1s)
+    stop_feeding(second)
+    expect second.stdout().contains("A: 0 g in this run, 1200 g of 2400 g on 2027-03-02\n")
+  })
+}
+
+test "a report that's incomplete or lost ends the run with 1" {
+  with_farm(() => {
+    unread = start_feeding()
+    wait(1s)
+    unread.close_output()
+    unread.signal(:term)
+    expect unread.wait_for_exit(1m) == 1 and unread.stderr().contains("the report was lost")
+
+    write_file("ledger/2027-03-01.A.json", "oops")
+    incomplete = start_feeding()
+    wait(1s)
+    incomplete.signal(:term)
+    expect incomplete.wait_for_exit(1m) == 1
+    expect incomplete.stdout().contains("A: 0 g in this run, an unknown amount on 2027-03-01\n")
+  })
+}
+
 // ## The log
 
 test "the plan is logged at the start" {

@@ -5,6 +5,7 @@ import cli
 import io
 import settings
 import sockets
+import tasks
 import ./dispatch
 import ./farm { Farm, FarmFile }
 import ./ledger { Ledger }
@@ -37,6 +38,16 @@ fn log_plan(plan: Farm) {
   }
 }
 
+fn feed_and_report(plan: Farm, records: Ledger) -> u8 {
+  reports = dispatch.run(plan, records)
+  text = reports.map(report => report.line()).join("")
+  tasks.uncanceled(forever, () => io.write_stdout(text)) catch e {
+    return io.report(1, "penfeed: the report was lost: {e}")
+  }
+
+  if reports.any(report => report.today is none) { 1 } else { 0 }
+}
+
 fn main() -> u8 {
   options = cli.read<Options>("penfeed") catch e { return cli.report(e) }
   plan = load_farm() catch e { return settings.report(e) }
@@ -50,6 +61,7 @@ fn main() -> u8 {
 
   log_plan(plan)
   grace = plan.pulse_timeout + time_to_finish
-  _ = sockets.until_signal([:int, :term, :hup], grace, () => dispatch.run(plan, records))
-  0
+  (exit_code, _) =
+    sockets.until_signal([:int, :term, :hup], grace, () => { feed_and_report(plan, records) })
+  exit_code
 }
