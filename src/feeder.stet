@@ -20,6 +20,7 @@ pub type Feeder {
   pen: Pen,
   blower: web.Site,
   day: Day? = none,
+  serving: Serving? = none,  // as of the pen's last turn
   run: RunTotal = RunTotal {},
   next_try: MonotonicTime = MonotonicTime.distant_past(),
   retry_delay: Duration = first_retry_delay,
@@ -29,7 +30,10 @@ pub fn Feeder.new(take pen: Pen, take blower: web.Site) -> Feeder { Feeder { pen
 
 // Sends the pen one pulse if it's due one and may have it, and returns how that ended.
 pub fn Feeder.take_turn(edit self, plan: Farm, records: Ledger) -> Outcome? {
-  serving = try plan.calendar.serving(@pen.meals, Clock.now())
+  current = plan.calendar.serving(@pen.meals, Clock.now())
+  if replace(edit @serving, current) is some(last) and current != last { @end_meal(last, records) }
+
+  serving = try current
   if Clock.monotonic() < @next_try or not may_start(@pen, serving, plan) { return none }
   sent = @serve(serving, plan, records) catch e {
     Log.line("{@pen.name}: not fed, since the ledger can't be kept: {e}")
@@ -44,6 +48,15 @@ pub fn Feeder.take_turn(edit self, plan: Farm, records: Ledger) -> Outcome? {
   pulse.outcome
 }
 
+// Tells the manager of feed that the pen has missed for good.
+fn Feeder.end_meal(edit self, ended: Serving, records: Ledger) {
+  tally = @read_tally(ended.date, records) else return
+  missed = ended.meal.grams - tally.fed_at(ended.meal.at)
+  if missed > 0 {
+    Log.line("{@pen.name}: the meal at {ended.meal.at} ended {missed} g short")
+  }
+}
+
 // The pen waits, and not its blower, since the fault may be in this pen's pipe alone. A retry is an
 // ordinary turn, so the oxygen and the ration are checked again.
 fn Feeder.back_off(edit self) {
@@ -52,9 +65,18 @@ fn Feeder.back_off(edit self) {
 }
 
 pub fn Feeder.report(edit self, date: Date, records: Ledger) -> PenReport {
-  _ = @turn_to(date, records) catch e { Log.line("{@pen.name}: can't read the ledger: {e}") }
-  today = if @day is some(day) and day.date == date { copy day.tally } else { none }
+  today = @read_tally(date, records)
   PenReport { pen: @pen.name, run: @run, date, today, daily_ration: @pen.daily_ration }
+}
+
+// Returns none, and logs why, if the day's tally can't be read.
+fn Feeder.read_tally(edit self, date: Date, records: Ledger) -> Tally? {
+  @turn_to(date, records) catch e {
+    Log.line("{@pen.name}: can't read the ledger: {e}")
+    return none
+  }
+
+  @day?.tally
 }
 
 fn Feeder.turn_to(edit self, date: Date, records: Ledger) {

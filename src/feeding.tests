@@ -319,3 +319,19 @@ test "each pause and each recovery is logged once" {
     expect log.count("oxygen is safe") == 4  // B's was also safe at first.
   })
 }
+
+test "a meal that ends short is logged once, and a whole one isn't" {
+  with_farm(() => {
+    Peers.probes["C"] = :dead
+    process = start_feeding()
+    wait_until("09:01:02")
+    Peers.probes["A"] = :reads(4.0)
+    wait_until("09:10")
+    stop_feeding(process)
+
+    log = process.stderr()
+    expect log.contains(`"A": the meal at 09:01:00 ended 700 g short`)
+    expect log.contains(`"C": the meal at 09:01:00 ended 1200 g short`)
+    expect log.count("g short") == 2
+  })
+}
