@@ -13,15 +13,17 @@ pub type Probe = reads(F64) | frozen(since: Moment) | dead
 // What a blower does with a pen's pulses. All but `jammed` send the pellets.
 pub type Pipe = clear | jammed | hangs_up | reports_an_error | never_answers
 
-pub data Blown { pen: Text, grams: Int, at: Moment }
+pub data Blown { pen: Text, grams: Int, at: Moment, had_oxygen: Bool }
 
 const pulse_time = 5s
+const time_in_transit = 100ms  // A reading and a pulse may cross on the network.
 
 pub shared type FakeFarm {
   pub pipes: Map<Text, Pipe> = Map(),  // A pipe that isn't listed is clear.
   pub refused_at: List<Moment> = [],
   pub blown: List<Blown> = [],
-  pub busy_until: Map<Text, Moment> = Map(),
+  pub safe_until: Map<Text, Moment> = Map(),  // by the last reading that each probe gave
+  pub busy_until: Map<Text, MonotonicTime> = Map(),
   pub probes: Map<Text, Probe> = Map(),  // A probe that isn't listed reads 9 mg/L.
 }
 
@@ -35,31 +37,34 @@ pub FakeFarm is Peers {
   }
 }
 
-fn FakeFarm.answer_poll(self, pen: Str, now: Moment) -> FakeResponse {
+fn FakeFarm.answer_poll(edit self, pen: Str, now: Moment) -> FakeResponse {
   (level, age) = match @probes.get(pen) else Probe.reads(9.0) {
     :reads(level) => (level, 0s)
     :frozen(since) => (9.0, now - since)
     :dead => return FakeResponse { status: 500 }
   }
 
+  @safe_until[pen] = if level >= 6.5 { now - age + 45s } else { now }
   FakeResponse { body: "\{\"mg_per_l\": {level}, \"age_seconds\": {age.float_seconds()}\}" }
 }
 
 fn FakeFarm.answer_pulse(edit self, request: PeerRequest) -> FakeResponse {
-  (pen, now) = (request.text_at("pen"), request.at)
+  (pen, now) = (request.text_at("pen"), Clock.monotonic())
   expect request.peer == if pen == "C" { "south" } else { "north" }
   expect now >= (@busy_until.get(request.peer) else now)  // A blower serves one pen at a time.
   pipe = @pipes.get(pen) else Pipe.clear
   if pipe is :jammed {
-    @refused_at.push(now)
+    @refused_at.push(request.at)
     return FakeResponse { status: 409 }
   }
 
   // A pulse that goes wrong takes nearly all the time that it's allowed.
   @busy_until[request.peer] = now + if pipe is :clear { pulse_time } else { 29s }
-  @blown.push(Blown { pen, grams: request.int_at("grams"), at: now })
+  had_oxygen = @safe_until.get(pen) is some(end) and request.at <= end + time_in_transit
+  @blown.push(Blown { pen, grams: request.int_at("grams"), at: request.at, had_oxygen })
 
-  today = @blown.filter(pulse => pulse.pen == pen and time.date(pulse.at) == time.date(now))
+  date = time.date(request.at)
+  today = @blown.filter(pulse => pulse.pen == pen and time.date(pulse.at) == date)
   expect today.sum(pulse => pulse.grams) <= 2400  // No pen gets more than its ration.
   match pipe {
     :hangs_up => FakeResponse { status: 0 }
@@ -100,7 +105,12 @@ pub fn with_farm(scene: fn()) {
   scenarios.run(main.main, autostart: false, files: [("farm.json", farm_file())], scene)
 }
 
-pub fn start_feeding() -> HostProcess { start_command("farm.json --ledger ledger") }
+// Returns once the program has begun, since a signal before that just kills it.
+pub fn start_feeding() -> HostProcess {
+  process = start_command("farm.json --ledger ledger")
+  wait(100ms)
+  process
+}
 
 pub fn stop_feeding(process: HostProcess) {
   process.signal(:term)

@@ -216,7 +216,6 @@ test "a damaged file stops only its own pen, until it's dealt with" {
 test "a second run on the same ledger refuses to start" {
   with_farm(() => {
     process = start_feeding()
-    wait(1s)
     second = run_command("farm.json --ledger ledger")
     expect second.exit_code == 1 and second.stderr.contains("another run")
     stop_feeding(process)
@@ -266,7 +265,6 @@ test "the report has all of this run's days, and all of today's runs, but no ref
     expect first.stdout().contains("B: 0 g in this run, 0 g of 2400 g on 2027-03-02\n")
 
     second = start_feeding()
-    wait(1s)
     stop_feeding(second)
     expect second.stdout().contains("A: 0 g in this run, 1200 g of 2400 g on 2027-03-02\n")
   })
@@ -275,14 +273,12 @@ test "the report has all of this run's days, and all of today's runs, but no ref
 test "a report that's incomplete or lost ends the run with 1" {
   with_farm(() => {
     unread = start_feeding()
-    wait(1s)
     unread.close_output()
     unread.signal(:term)
     expect unread.wait_for_exit(1m) == 1 and unread.stderr().contains("the report was lost")
 
     write_file("ledger/2027-03-01.A.json", "oops")
     incomplete = start_feeding()
-    wait(1s)
     incomplete.signal(:term)
     expect incomplete.wait_for_exit(1m) == 1
     expect incomplete.stdout().contains("A: 0 g in this run, an unknown amount on 2027-03-01\n")

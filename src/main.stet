@@ -22,11 +22,7 @@ data Options {
 Options is cli.Cli { farm as "FARM", ledger as "--ledger FOLDER" }
 
 fn load_farm() -> Farm {
-  file = settings.load(() => {
-    options = cli.given<Options>() catch _ { panic("main has already read these options") }
-    settings.read_json<FarmFile>(options.farm.path())
-  })
-
+  file = settings.load(() => settings.read_json<FarmFile>(cli.given<Options>().farm.path()))
   file.check()
 }
 
@@ -50,7 +46,13 @@ fn feed_and_report(plan: Farm, records: Ledger) -> u8 {
 
 fn main() -> u8 {
   options = cli.read<Options>("penfeed") catch e { return cli.report(e) }
-  plan = load_farm() catch e { return settings.report(e) }
+  plan = load_farm() catch e {
+    return match e {
+      settings.Invalid(invalid) => settings.report(invalid)
+      cli.Error(error) => cli.report(error)
+    }
+  }
+
   records = Ledger.open(options.ledger.path()) catch e {
     if e.reason is :busy {
       return io.report(1, "penfeed: another run is using this ledger")
