@@ -92,8 +92,11 @@ fn Feeder.serve(edit self, serving: Serving, plan: Farm, records: Ledger) -> Pul
 fn may_start(pen: Pen, serving: Serving, plan: Farm) -> Bool {
   plan.calendar.serving(pen.meals, Clock.now()) == serving
     and monitor.verdict(pen) is :safe
-    and not tasks.is_canceled()
+    and not is_stopping()
 }
+
+// This has a name of its own so that a claim can ask about it.
+fn is_stopping() -> Bool { tasks.is_canceled() }
 
 // Returns none if no pulse was asked for. Fails, with nothing sent, if the pulse can't be saved.
 fn feed_pulse(
@@ -104,6 +107,32 @@ fn feed_pulse(
   plan: Farm,
   records: Ledger,
 ) -> Pulse? {
+  // A pulse goes only to this pen, once the ledger has a tally that counts it and fits the ration.
+  claim before devices.send_pulse(_, name, sent, _) {
+    name == pen.name
+      and last Ledger.save(_, saved_pen, date, saved) returned _
+      and saved_pen == pen.name
+      and date == serving.date
+      and saved.fed_grams == old tally.fed_grams + sent
+      and saved.fed_grams <= pen.daily_ration
+  }
+
+  // Checks made since that save found the pen's oxygen safe, and no shutdown begun.
+  claim before devices.send_pulse(_, _, _, _) {
+    after Ledger.save returned _ {
+      (last monitor.verdict(pen) returned :safe) and (last is_stopping returned false)
+    }
+  }
+
+  // At most one pulse is sent, and it stays counted unless it was refused.
+  claim devices.send_pulse.calls.size <= 1
+  claim every devices.send_pulse(_, _, sent, _) returned answer {
+    tally.fed_grams
+      == old tally.fed_grams + if devices.outcome(answer) is :refused { 0 } else { sent }
+  }
+
+  claim if devices.send_pulse never called { tally.fed_grams == old tally.fed_grams }
+
   var charged = copy tally
   grams = try charged.charge(serving.meal, pen.pulse_grams, pen.daily_ration)
   tasks.uncanceled(forever, () => records.save(pen.name, serving.date, charged))

@@ -6,9 +6,14 @@ import io
 import settings
 import sockets
 import tasks
+import ./devices
 import ./dispatch
 import ./farm { Farm, FarmFile }
+import ./feeder
 import ./ledger { Ledger }
+
+// No pulse can get around the claims of `feed_pulse`.
+claim never uses network except [feeder.feed_pulse, devices.read_probe]
 
 // How long a shutdown may take once the last pulse has ended.
 const time_to_finish = 30s
