@@ -1,0 +1,124 @@
+#!/usr/bin/env python3
+"""Runs the built program, $PROGRAM, on a large farm, with real sockets, files and signals.
+
+The first run is killed in the middle of a meal, and the second finishes it.
+"""
+import collections
+import http.server
+import json
+import os
+import subprocess
+import threading
+import time
+
+BLOWERS, PENS_EACH, RATION = 20, 10, 1200
+PENS = [f"b{blower}-p{pen}" for blower in range(BLOWERS) for pen in range(PENS_EACH)]
+LOW_PEN = PENS[1]
+
+lock = threading.Lock()
+received = collections.Counter()
+busy = set()
+overlaps = []
+
+
+class Devices(http.server.BaseHTTPRequestHandler):
+    def do_GET(self):
+        self.answer({"mg_per_l": 4.0 if self.path == f"/{LOW_PEN}" else 8.5, "age_seconds": 0})
+
+    def do_POST(self):
+        pulse = json.loads(self.rfile.read(int(self.headers["content-length"])))
+        with lock:
+            if self.path in busy:
+                overlaps.append(self.path)
+            busy.add(self.path)
+            received[pulse["pen"]] += pulse["grams"]
+        time.sleep(0.05)
+        with lock:
+            busy.discard(self.path)
+        self.answer({})
+
+    def answer(self, value):
+        body = json.dumps(value).encode()
+        try:
+            self.send_response(200)
+            self.send_header("content-length", str(len(body)))
+            self.end_headers()
+            self.wfile.write(body)
+        except ConnectionError:
+            pass  # The program was killed.
+
+    def log_message(self, *_):
+        pass
+
+
+class Server(http.server.ThreadingHTTPServer):
+    request_queue_size = 1024
+
+
+def write_farm(url):
+    def pen(name):
+        return {
+            "name": name, "probe_url": f"{url}/{name}", "meal_times": ["00:00"],
+            "pulse_grams": 500, "daily_ration_grams": RATION,
+            "min_oxygen_mg_per_l": 6.5, "max_reading_age_seconds": 60,
+        }
+
+    farm = {
+        # It's about noon in this zone, so the day can't end during the test.
+        "time_zone": f"Etc/GMT{time.gmtime().tm_hour - 12:+d}",
+        "meal_window_seconds": 86400,
+        "pulse_timeout_seconds": 3,
+        "blowers": [
+            {"name": f"b{i}", "url": f"{url}/b{i}",
+             "pens": [pen(name) for name in PENS[i * PENS_EACH:(i + 1) * PENS_EACH]]}
+            for i in range(BLOWERS)
+        ],
+    }
+    with open("farm.json", "w") as file:
+        json.dump(farm, file)
+
+
+def saved(pen):
+    names = [name for name in os.listdir("ledger") if name.endswith(f".{pen}.json")]
+    if not names:
+        return {"fed_grams": 0, "confirmed_grams": 0}
+    with open(f"ledger/{names[0]}") as file:
+        return json.load(file)
+
+
+def run_until(is_done, stop):
+    command = [os.environ["PROGRAM"], "farm.json", "--ledger", "ledger"]
+    with open("log", "a") as log:
+        process = subprocess.Popen(command, stdout=subprocess.PIPE, stderr=log, text=True)
+    try:
+        deadline = time.monotonic() + 120
+        while not is_done():
+            assert process.poll() is None and time.monotonic() < deadline, open("log").read()[-2000:]
+            time.sleep(0.02)
+        stop(process)
+        return process.communicate(timeout=60)[0], process.returncode
+    finally:
+        process.kill()
+
+
+server = Server(("127.0.0.1", int(os.environ["PORT"])), Devices)
+threading.Thread(target=server.serve_forever, daemon=True).start()
+write_farm(f"http://127.0.0.1:{server.server_port}")
+
+fed_pens = [pen for pen in PENS if pen != LOW_PEN]
+run_until(lambda: len(received) > len(PENS) // 2, subprocess.Popen.kill)
+report, code = run_until(
+    lambda: all(saved(pen)["fed_grams"] == RATION for pen in fed_pens), subprocess.Popen.terminate
+)
+
+assert code == 0 and not overlaps, (code, overlaps)
+lines = dict(line.split(": ") for line in report.splitlines())
+assert list(lines) == PENS
+assert received[LOW_PEN] == 0 and f", 0 g of {RATION} g on" in lines[LOW_PEN]
+for pen in fed_pens:
+    tally = saved(pen)
+    assert tally["confirmed_grams"] <= received[pen] <= tally["fed_grams"] <= RATION, pen
+    assert f", {tally['fed_grams']} g of {RATION} g" in lines[pen], lines[pen]
+
+# The kill can leave one pulse of each blower in doubt, and the signal can hold back one more.
+assert sum(saved(pen)["confirmed_grams"] < RATION for pen in fed_pens) <= 2 * BLOWERS
