@@ -15,3 +15,27 @@
 4. A blower is never asked to serve two pens at once.
 5. A paused pen, a dead probe or a broken blower doesn't stop the other pens' meals.
 6. Once it's told to stop, it starts no pulse, and its report leaves out no feed that went out.
+
+## Other rules
+- A meal ends when its window closes, the pen's next meal begins or the day ends. A run that starts
+  during a meal serves what's left of it.
+- A pulse belongs to the day on which it's started.
+- When the clocks change, a meal time that's shown twice is served once, and one that's skipped is
+  served as much later as the clocks jumped.
+- A blower's pens get one pulse each in turn, in the farm file's order.
+- After a refused or unconfirmed pulse, or trouble with the ledger, that pen waits 5 s. The wait
+  doubles up to 2 minutes, until a pulse is confirmed. Retries end with the meal.
+- Each blower is left alone for one pulse timeout at the start, in case a killed run left it busy.
+- A pulse that has been started isn't called back by a low reading or a shutdown. It has 2 s to
+  connect.
+- A poll that fails, takes over 5 s or gives more than 50 mg/L isn't a reading. The pen's last
+  reading stands until it's too old.
+- A pen isn't fed while its file in the ledger can't be read or saved. A damaged file is left for
+  the manager to mend or delete.
+- A crash can leave a pulse counted as unconfirmed though it was never sent.
+- The ledger knows a pen by its name and a meal by its time. So a renamed pen starts a new count, and
+  a moved meal is served again, as far as the day's ration allows.
+- Pens' names, blowers' names and blowers' URLs can't repeat, whatever their case. Two different
+  URLs are taken for two blowers.
+- A signal before the farm file and the ledger have been opened ends the program with no report. So
+  does a second Ctrl-C, or a shutdown that takes 30 s longer than the pulse timeout.
