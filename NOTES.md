@@ -32,7 +32,7 @@
   reading stands until it's too old.
 - A pen isn't fed while its file in the ledger can't be read or saved. A damaged file is left for
   the manager to mend or delete.
-- A crash can leave a pulse counted as unconfirmed though it was never sent.
+- A crash or a failed save can leave a pulse counted as unconfirmed though it was never sent.
 - The ledger knows a pen by its name and a meal by its time. So a renamed pen starts a new count, and
   a moved meal is served again, as far as the day's ration allows.
 - Pens' names, blowers' names and blowers' URLs can't repeat, whatever their case. Two different

@@ -62,19 +62,22 @@ to finish or drop the pulse within `pulse_timeout_seconds` of its being sent.
 ## What's proved and what's tested
 
 Proved:
-- A pulse is only sent once the ledger has saved a count for that pen and day which includes it and
-  is within the ration. Loading the right count after a restart or at midnight is only tested.
+- A pulse is only sent after a successful save of a count, for that pen and day, which includes the
+  pulse and is within the ration. Writing the ledger's files, and loading the right count after a
+  restart or at midnight, are only tested.
 - A pulse is of the manager's size, unless a smaller one finishes the meal or the ration.
-- Between that save and the pulse, the pen's oxygen was found to be safe, and no shutdown was found
-  to have begun.
+- Between that save and the pulse, a check found the pen's oxygen safe, and another found that no
+  shutdown had begun.
 - A reading is safe exactly when it's high enough and fresh enough. A lower reading always takes
   effect, and only a newer one can raise the level. Fetching, dating and looking up a pen's readings
-  is only tested.
-- A pulse stays in the pen's count unless it never left or the blower answered 4xx.
+  are only tested.
+- A pulse stays in the pen's running count unless it never left or the blower answered 4xx.
 
-Only tested: that a blower serves one pen at a time, that pens take turns and carry on when others
-are in trouble, meal times and sizes, retries, the farm file and the report. The tests run the whole
-program against simulated blowers, probes and clocks, with lost calls, failing disks and power cuts.
-test/real_farm.py runs it on 200 pens with real sockets and signals.
+Only tested: that meals are served at all, at the right times and sizes; that a blower serves one pen
+at a time; that pens take turns, and carry on when others are in trouble; and the retries, the
+requests to devices, the farm file and the report.
+
+The tests run the whole program against simulated blowers, probes and clocks, with lost calls,
+failing disks and power cuts. test/real_farm.py runs it on 200 pens with real sockets and signals.
 
 NOTES.md has the open questions and the smaller rules.

@@ -10,6 +10,12 @@ test "a probe's reading is dated by its age" {
   expect reading == Reading { level: 7.25, measured: asked.minus(12.5s) }
 }
 
+test "a reading from ages ago is just stale" {
+  reading = reading_from(200, `{"mg_per_l": 9, "age_seconds": 1000000000000}`)
+  limits = oxygen.Limits { min_level: 6.5, max_age: 60s }
+  expect oxygen.judge(reading, limits, Instant.now()) == :stale
+}
+
 test "a reply that makes no sense isn't a reading" {
   expect reading_from(500, `{"mg_per_l": 8, "age_seconds": 0}`) fails _
   body = each(

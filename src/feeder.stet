@@ -117,6 +117,13 @@ fn feed_pulse(
       and saved.fed_grams <= pen.daily_ration
   }
 
+  // It's of the manager's size, unless a smaller one finishes the ration or the meal.
+  claim before devices.send_pulse(_, _, sent, _) {
+    ration_left = pen.daily_ration - old tally.fed_grams
+    meal_left = serving.meal.grams - (old tally).fed_at(serving.meal.at)
+    sent == min(pen.pulse_grams, min(ration_left, meal_left))
+  }
+
   // Checks made since that save found the pen's oxygen safe, and no shutdown begun.
   claim before devices.send_pulse(_, _, _, _) {
     after Ledger.save returned _ {
