@@ -1,14 +1,39 @@
 // Plays a farm's devices for the real main, on a simulated network, disk and clock.
 //
-// Pens A and B share the blower "north", and pen C has "south". A scene begins at 09:00 UTC on
-// 2027-03-01. Each pen has meals of 1,200 g at 09:01 and 15:00, in pulses of 500 g.
+// A scene begins at 09:00 UTC on 2027-03-01. Unless it has a Setup of its own, pens A and B share
+// the blower "north", and pen C has "south". Each has meals of 1,200 g at 09:01 and 15:00, in
+// pulses of 500 g.
+import json
 import server/scenarios {
   FakeResponse, HostProcess, PeerRequest, Peers, checkpoint, peer_address, start_command, wait,
 }
 import time
 import ./main
 
-pub type Probe = reads(F64) | frozen(since: Moment) | dead
+pub data PenSetup {
+  name: Text,
+  blower: Text,
+  meal_times: List<Text> = ["09:01", "15:00"],
+  pulse_grams: Int = 500,
+  daily_ration: Int = 2400,
+  min_oxygen: F64 = 6.5,
+  max_reading_age: Duration = 45s,
+}
+
+// What the manager asks for. The farm file is written from this, and the devices judge by it.
+pub data Setup {
+  pens: List<PenSetup> = [
+    PenSetup { name: "A", blower: "north" },
+    PenSetup { name: "B", blower: "north" },
+    PenSetup { name: "C", blower: "south" },
+  ],
+}
+
+fn Setup.pen(self, name: Str) -> PenSetup {
+  @pens.first_where(pen => pen.name == name) else panic("a pen that the farm doesn't have")
+}
+
+pub type Probe = reads(F64) | lags(by: Duration) | frozen(since: Moment) | dead
 
 // What a blower does with a pen's pulses. All but `jammed` send the pellets.
 pub type Pipe = clear | jammed | hangs_up | reports_an_error | never_answers
@@ -19,6 +44,7 @@ const pulse_time = 5s
 const time_in_transit = 100ms  // A reading and a pulse may cross on the network.
 
 pub shared type FakeFarm {
+  pub setup: Setup = Setup {},
   pub pipes: Map<Text, Pipe> = Map(),  // A pipe that isn't listed is clear.
   pub refused_at: List<Moment> = [],
   pub blown: List<Blown> = [],
@@ -40,17 +66,25 @@ pub FakeFarm is Peers {
 fn FakeFarm.answer_poll(edit self, pen: Str, now: Moment) -> FakeResponse {
   (level, age) = match @probes.get(pen) else Probe.reads(9.0) {
     :reads(level) => (level, 0s)
+    :lags(by) => (9.0, by)
     :frozen(since) => (9.0, now - since)
     :dead => return FakeResponse { status: 500 }
   }
 
-  @safe_until[pen] = if level >= 6.5 { now - age + 45s } else { now }
+  wanted = @setup.pen(pen)
+  @safe_until[pen] = if level >= wanted.min_oxygen {
+    now - age + wanted.max_reading_age
+  } else {
+    now
+  }
+
   FakeResponse { body: "\{\"mg_per_l\": {level}, \"age_seconds\": {age.float_seconds()}\}" }
 }
 
 fn FakeFarm.answer_pulse(edit self, request: PeerRequest) -> FakeResponse {
   (pen, now) = (request.text_at("pen"), Clock.monotonic())
-  expect request.peer == if pen == "C" { "south" } else { "north" }
+  (wanted, grams) = (@setup.pen(pen), request.int_at("grams"))
+  expect request.peer == wanted.blower and 1 <= grams <= wanted.pulse_grams
   expect now >= (@busy_until.get(request.peer) else now)  // A blower serves one pen at a time.
   pipe = @pipes.get(pen) else Pipe.clear
   if pipe is :jammed {
@@ -61,11 +95,13 @@ fn FakeFarm.answer_pulse(edit self, request: PeerRequest) -> FakeResponse {
   // A pulse that goes wrong takes nearly all the time that it's allowed.
   @busy_until[request.peer] = now + if pipe is :clear { pulse_time } else { 29s }
   had_oxygen = @safe_until.get(pen) is some(end) and request.at <= end + time_in_transit
-  @blown.push(Blown { pen, grams: request.int_at("grams"), at: request.at, had_oxygen })
+  @blown.push(Blown { pen, grams, at: request.at, had_oxygen })
 
   date = time.date(request.at)
   today = @blown.filter(pulse => pulse.pen == pen and time.date(pulse.at) == date)
-  expect today.sum(pulse => pulse.grams) <= 2400  // No pen gets more than its ration.
+
+  // No pen gets more than its ration.
+  expect today.sum(pulse => pulse.grams) <= wanted.daily_ration
   match pipe {
     :hangs_up => FakeResponse { status: 0 }
     :reports_an_error => FakeResponse { status: 500 }
@@ -79,30 +115,32 @@ pub fn FakeFarm.pulses(self, pen: Str) -> List<Int> {
   @blown.filter(pulse => pulse.pen == pen).map(pulse => pulse.grams)
 }
 
-fn pen_entry(name: Str) -> Text {
+fn PenSetup.entry(self) -> Text {
   """
-    \{"name": "{name}", "probe_url": "{peer_address("probes")}/{name}",
-     "meal_times": ["09:01", "15:00"], "pulse_grams": 500, "daily_ration_grams": 2400,
-     "min_oxygen_mg_per_l": 6.5, "max_reading_age_seconds": 45\}
+    \{"name": "{@name}", "probe_url": "{peer_address("probes")}/{@name}",
+     "meal_times": {json.encode(@meal_times)}, "pulse_grams": {@pulse_grams},
+     "daily_ration_grams": {@daily_ration}, "min_oxygen_mg_per_l": {@min_oxygen},
+     "max_reading_age_seconds": {@max_reading_age.seconds()}\}
     """
 }
 
-fn blower_entry(name: Str, pens: [Str]) -> Text {
+fn Setup.blower_entry(self, name: Str) -> Text {
   """
     \{"name": "{name}", "url": "{peer_address(name)}/pulse",
-     "pens": [{pens.map(pen => pen_entry(pen)).join(", ")}]\}
+     "pens": [{@pens.filter(pen => pen.blower == name).map(pen => pen.entry()).join(", ")}]\}
     """
 }
 
-pub fn farm_file() -> Text {
+pub fn Setup.farm_file(self) -> Text {
   """
     \{"time_zone": "UTC", "meal_window_seconds": 480,
-     "blowers": [{blower_entry("north", ["A", "B"])}, {blower_entry("south", ["C"])}]\}
+     "blowers": [{@blower_entry("north")}, {@blower_entry("south")}]\}
     """
 }
 
-pub fn with_farm(scene: fn()) {
-  scenarios.run(main.main, autostart: false, files: [("farm.json", farm_file())], scene)
+// A scene that passes a Setup has to give the same one to its FakeFarm.
+pub fn with_farm(setup: Setup = Setup {}, scene: fn()) {
+  scenarios.run(main.main, autostart: false, files: [("farm.json", setup.farm_file())], scene)
 }
 
 // Returns once the program has begun, since a signal before that just kills it.

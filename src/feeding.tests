@@ -175,7 +175,7 @@ test "after a power cut in the middle of a pulse, the next run sends just the re
 test "a meal that's moved after it was eaten doesn't bring a second ration" {
   with_farm(() => {
     for (first_meal, until) in [("09:01", "09:02"), ("09:03", "09:04"), ("09:05", "09:06")] {
-      write_file("farm.json", fake_farm.farm_file().replace("09:01", first_meal))
+      write_file("farm.json", Peers.setup.farm_file().replace("09:01", first_meal))
       process = start_feeding()
       wait_until(until)
       stop_feeding(process)
