@@ -22,6 +22,8 @@ pub data PenSetup {
 
 // What the manager asks for. The farm file is written from this, and the devices judge by it.
 pub data Setup {
+  meal_window: Duration = 8m,
+  pulse_timeout: Duration? = none,  // If it's none, the farm file leaves it to the default.
   pens: List<PenSetup> = [
     PenSetup { name: "A", blower: "north" },
     PenSetup { name: "B", blower: "north" },
@@ -36,7 +38,7 @@ fn Setup.pen(self, name: Str) -> PenSetup {
 pub type Probe = reads(F64) | lags(by: Duration) | frozen(since: Moment) | dead
 
 // What a blower does with a pen's pulses. All but `jammed` send the pellets.
-pub type Pipe = clear | jammed | hangs_up | reports_an_error | never_answers
+pub type Pipe = clear | slow | jammed | hangs_up | reports_an_error | never_answers
 
 pub data Blown { pen: Text, grams: Int, at: Moment, had_oxygen: Bool }
 
@@ -92,8 +94,9 @@ fn FakeFarm.answer_pulse(edit self, request: PeerRequest) -> FakeResponse {
     return FakeResponse { status: 409 }
   }
 
-  // A pulse that goes wrong takes nearly all the time that it's allowed.
-  @busy_until[request.peer] = now + if pipe is :clear { pulse_time } else { 29s }
+  // A pulse that's slow or goes wrong takes nearly all the time that it's allowed.
+  duration = if pipe is :clear { pulse_time } else { (@setup.pulse_timeout else 30s) - 1s }
+  @busy_until[request.peer] = now + duration
   had_oxygen = @safe_until.get(pen) is some(end) and request.at <= end + time_in_transit
   @blown.push(Blown { pen, grams, at: request.at, had_oxygen })
 
@@ -106,7 +109,7 @@ fn FakeFarm.answer_pulse(edit self, request: PeerRequest) -> FakeResponse {
     :hangs_up => FakeResponse { status: 0 }
     :reports_an_error => FakeResponse { status: 500 }
     :never_answers => FakeResponse { delay_ms: 1h.ms() }
-    :clear | :jammed => FakeResponse { delay_ms: pulse_time.ms() }
+    :clear | :slow | :jammed => FakeResponse { delay_ms: duration.ms() }
   }
 }
 
@@ -132,8 +135,9 @@ fn Setup.blower_entry(self, name: Str) -> Text {
 }
 
 pub fn Setup.farm_file(self) -> Text {
+  timeout = @pulse_timeout.map(time => "\"pulse_timeout_seconds\": {time.seconds()},") else ""
   """
-    \{"time_zone": "UTC", "meal_window_seconds": 480,
+    \{"time_zone": "UTC", "meal_window_seconds": {@meal_window.seconds()}, {timeout}
      "blowers": [{@blower_entry("north")}, {@blower_entry("south")}]\}
     """
 }
