@@ -5,10 +5,12 @@
 // pulses of 500 g.
 import json
 import server/scenarios {
-  FakeResponse, HostProcess, PeerRequest, Peers, checkpoint, peer_address, start_command, wait,
+  FakeResponse, HostProcess, PeerRequest, Peers, checkpoint, peer_address, read_file, start_command,
+  wait,
 }
 import time
 import ./main
+import ./ration { Tally }
 
 pub data PenSetup {
   name: Text,
@@ -161,8 +163,16 @@ pub fn stop_feeding(process: HostProcess) {
 
 pub fn farm_time() -> Moment { Moment.from_ms(checkpoint().at) }
 
-// Lets time pass until the clock shows this time, such as "09:05", on the current day.
-pub fn wait_until(clock_time: Str) {
+// How long it is until the clock next shows this time, such as "09:05".
+pub fn time_until(clock_time: Str) -> Duration {
   at = time.TimeOfDay.parse(clock_time) else panic("a bad time")
-  wait(time.date(farm_time()).at(at) - farm_time())
+  left = time.date(farm_time()).at(at) - farm_time()
+  if left < 0s { left + 24h } else { left }
+}
+
+pub fn wait_until(clock_time: Str) { wait(time_until(clock_time)) }
+
+pub fn saved_tally(pen: Str, date: Str = "2027-03-01") -> Tally {
+  saved = read_file("ledger/{date}.{pen}.json") else return Tally.new()
+  json.decode_saved<Tally>(saved)
 }

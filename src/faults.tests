@@ -1,16 +1,11 @@
 // Runs the whole program through a meal under generated faults: kills, power cuts, a failing disk,
 // and calls that are lost or late. The fake farm checks the ration and the blowers at every pulse.
-import json
-import server/scenarios { Peers, power_loss, read_file, wait }
-import ./fake_farm { FakeFarm, Pipe, farm_time, start_feeding, stop_feeding, wait_until, with_farm }
-import ./ration { Tally }
+import server/scenarios { Peers, power_loss, wait }
+import ./fake_farm {
+  FakeFarm, Pipe, farm_time, saved_tally, start_feeding, stop_feeding, wait_until, with_farm,
+}
 
 with scenarios, Peers = FakeFarm {}
-
-fn saved_tally(pen: Str) -> Tally {
-  saved = read_file("ledger/2027-03-01.{pen}.json") else return Tally.new()
-  json.decode_saved<Tally>(saved)
-}
 
 test "whatever fails, all that went out is counted, and no pen is overfed or fed without oxygen" {
   set_time_limit(300s)

@@ -131,6 +131,15 @@ fn feed_pulse(
     }
   }
 
+  // By a time that was read since that save, the meal was still being served, on the same day.
+  claim before devices.send_pulse(_, _, _, _) {
+    after Ledger.save returned _ {
+      any Clock.now returned now {
+        plan.calendar.serving(pen.meals, now) == serving and plan.calendar.date(now) == serving.date
+      }
+    }
+  }
+
   // At most one pulse is sent, and it stays counted unless it was refused.
   claim devices.send_pulse.calls.size <= 1
   claim every devices.send_pulse(_, _, sent, _) returned answer {

@@ -4,7 +4,8 @@ import server/scenarios {
   wait, write_file,
 }
 import ./fake_farm {
-  FakeFarm, Pipe, Probe, farm_time, start_feeding, stop_feeding, wait_until, with_farm,
+  FakeFarm, Pipe, Probe, farm_time, saved_tally, start_feeding, stop_feeding, time_until,
+  wait_until, with_farm,
 }
 
 with scenarios, Peers = FakeFarm {}
@@ -40,6 +41,50 @@ test "each day has its own ration, even if the clock goes back to an earlier one
     }
 
     stop_feeding(process)
+  })
+}
+
+// Runs the farm, with these meal times, for a minute either side of `end`. The disk is slow just
+// before then, so a pulse that's due 2 s before `end` is saved after it.
+fn feed_with_a_late_save(meal_times: List<Text>, end: Str) {
+  for edit pen in Peers.setup.pens { pen.meal_times = meal_times }
+  write_file("farm.json", Peers.setup.farm_file())
+  move_clock(time_until(end) - 1m)
+  process = start_feeding()
+  wait(50s)
+  set_disk_fault(:slow(4s))
+  wait(10s)
+  set_disk_fault(:ok)
+  wait(1m)
+  stop_feeding(process)
+}
+
+// A pen only has a file for the day once a pulse has been saved.
+fn was_taken_back(pen: Str) -> Bool {
+  read_file("ledger/2027-03-01.{pen}.json") is not none and saved_tally(pen).fed_grams == 0
+}
+
+test "a pulse whose meal closes while it's being saved is neither sent nor counted" {
+  Peers.setup.meal_window = 2s
+  with_farm(() => {
+    feed_with_a_late_save(["09:59:58"], "10:00")
+    expect Peers.blown.is_empty() and was_taken_back("A")
+  })
+}
+
+test "a pulse whose day ends while it's being saved isn't added to the next day's ration" {
+  with_farm(() => {
+    feed_with_a_late_save(["23:59:58", "00:00"], "00:00")
+    expect ["A", "B", "C"].all(pen => pulses(pen) == whole_meal)
+    expect was_taken_back("A") and saved_tally("A", "2027-03-02").fed_grams == 1200
+  })
+}
+
+test "a pulse that's being saved when the next meal begins gives way to that meal" {
+  with_farm(() => {
+    feed_with_a_late_save(["09:59:58", "10:00"], "10:00")
+    expect ["A", "B", "C"].all(pen => pulses(pen) == whole_meal)
+    expect saved_tally("A").fed_grams == 1200
   })
 }
 
