@@ -21,7 +21,8 @@
   during a meal serves what's left of it.
 - A pulse belongs to the day on which it's started.
 - When the clocks change, a meal time that's shown twice is served once, and one that's skipped is
-  served as much later as the clocks jumped.
+  served as much later as the clocks jumped. If another meal is due at that very moment, only that
+  one is served.
 - A blower's pens get one pulse each in turn, in the farm file's order.
 - After a refused or unconfirmed pulse, or trouble with the ledger, that pen waits 5 s. The wait
   doubles up to 2 minutes, until a pulse is confirmed. Retries end with the meal.

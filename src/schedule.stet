@@ -26,12 +26,30 @@ pub data Serving { date: Date, meal: Meal }
 
 pub fn Calendar.date(self, now: Moment) -> Date { @zone.to_local(now).date }
 
-// A meal is served until its window closes, the next meal begins or the day ends. `meals` are in
-// the order of their times.
+// A meal is served until its window closes, the next meal begins or the day ends. Meals are
+// compared by when they begin, since a time that the clocks skip can come after a later one.
 pub fn Calendar.serving(self, meals: [Meal], now: Moment) -> Serving? {
+  // It's one of the pen's meals, which began today and whose window is open. None has begun since.
+  claim if result is some(served) {
+    began = @start(served.date, served.meal.at)
+    served.date == @date(now)
+      and meals.has(served.meal)
+      and 0s <= now - began < @meal_window
+      and every meal in meals { not (began < @start(served.date, meal.at) <= now) }
+  }
+
+  // A pen is never left without a meal while the window of one is open.
+  claim if result is none {
+    every meal in meals { not (0s <= now - @start(@date(now), meal.at) < @meal_window) }
+  }
+
   date = @date(now)
-  meal = try meals.last_where(meal => 0s <= now - @start(date, meal.at))
-  if now - @start(date, meal.at) < @meal_window { Serving { date, meal } } else { none }
+  meal = try meals.max_by(meal => {
+    began = @start(date, meal.at)
+    (began <= now, began, meal.at)
+  })
+
+  if 0s <= now - @start(date, meal.at) < @meal_window { Serving { date, meal } } else { none }
 }
 
 // When the clocks change, a time that's shown twice counts once, and one that's skipped comes late.

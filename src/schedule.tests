@@ -43,3 +43,13 @@ test "when the clocks change, a meal is neither lost nor served twice" {
   expect served(["02:30"], "2027-10-31T02:30:00+02:00") == "2027-10-31 02:30:00"
   expect served(["02:30"], "2027-10-31T02:30:00+01:00") == "nothing"
 }
+
+test "a meal whose time is skipped is still served if a later one now comes before it" {
+  expect served(["02:30", "03:10"], "2027-03-28T03:10:00+02:00") == "2027-03-28 03:10:00"
+  expect served(["02:30", "03:10"], "2027-03-28T03:30:00+02:00") == "2027-03-28 02:30:00"
+  expect served(["02:30", "03:10"], "2027-03-28T04:29:00+02:00") == "2027-03-28 02:30:00"
+}
+
+test "of two meals that a change of the clocks puts together, the later is served" {
+  expect served(["02:00", "03:00"], "2027-03-28T03:00:00+02:00") == "2027-03-28 03:00:00"
+}
