@@ -6,7 +6,7 @@ import ./devices { Outcome }
 import ./farm { Farm, Pen }
 import ./ledger { Ledger }
 import ./monitor
-import ./ration { Portion, Tally }
+import ./ration { Meal, Portion, Tally }
 import ./report { PenReport, RunTotal }
 import ./schedule { Serving }
 
@@ -17,13 +17,48 @@ const first_retry_delay = 5s
 const max_retry_delay = 2m
 
 pub type Feeder {
-  pen: Pen,
-  blower: web.Site,
+  pub readonly pen: Pen,
+  pub readonly blower: web.Site,
   day: Day? = none,
   serving: Serving? = none,  // as of the pen's last turn
   run: RunTotal = RunTotal {},
   next_try: MonotonicTime = MonotonicTime.distant_past(),
   retry_delay: Duration = first_retry_delay,
+}
+  // A feeder stays with one pen and one blower, and its pulses go by those.
+  claim every method {
+    identical(@pen, old @pen) and identical(@blower, old @blower)
+  }
+  claim every method {
+    before feed_pulse(_, pen, blower, _, _, _) {
+      identical(pen, old @pen) and identical(blower, old @blower)
+    }
+  }
+  // A pulse is charged to this pen's tally for the meal's day.
+  claim every method {
+    before feed_pulse(tally, _, _, serving, _, _) {
+      is_tally_for(tally, old @pen, serving.date, old @day)
+    }
+  }
+  // A turn has one pulse at most. The tally is kept as that left it, and nothing else changes it.
+  claim every method { feed_pulse.calls.size <= 1 }
+  claim every method {
+    every feed_pulse(tally, _, _, serving, _, _) returned _ {
+      identical(@day, Day { date: serving.date, tally })
+    }
+  }
+  claim every method {
+    if feed_pulse never returned _ and @day is some(day) {
+      is_tally_for(day.tally, @pen, day.date, old @day)
+    }
+  }
+
+// It's the pen's tally for this date, as it was kept or as it has just been loaded.
+spec fn is_tally_for(tally: Tally, pen: Pen, date: Date, kept: Day?) -> Bool {
+  (kept is some(held) and held.date == date and identical(held.tally, tally))
+    or any Ledger.load(_, name, day) returned loaded {
+      name == pen.name and day == date and identical(loaded, tally)
+    }
 }
 
 pub fn Feeder.new(take pen: Pen, take blower: web.Site) -> Feeder { Feeder { pen, blower } }
@@ -98,6 +133,17 @@ fn may_start(pen: Pen, serving: Serving, plan: Farm) -> Bool {
 // This has a name of its own so that a claim can ask about it.
 fn is_stopping() -> Bool { tasks.is_canceled() }
 
+// A pulse counts as fed unless it was refused.
+spec fn counted(sent: Int, answer: web.SendResult) -> Int {
+  if devices.outcome(answer) is :refused { 0 } else { sent }
+}
+
+// Both the day's count and the meal's have grown by this much.
+spec fn has_more(tally: Tally, earlier: Tally, meal: Meal, grams: Int) -> Bool {
+  tally.fed_grams == earlier.fed_grams + grams
+    and tally.fed_at(meal.at) == earlier.fed_at(meal.at) + grams
+}
+
 // Returns none if no pulse was asked for. Fails, with nothing sent, if the pulse can't be saved.
 fn feed_pulse(
   edit tally: Tally,
@@ -107,13 +153,17 @@ fn feed_pulse(
   plan: Farm,
   records: Ledger,
 ) -> Pulse? {
-  // A pulse goes only to this pen, once the ledger has a tally that counts it and fits the ration.
-  claim before devices.send_pulse(_, name, sent, _) {
-    name == pen.name
-      and last Ledger.save(_, saved_pen, date, saved) returned _
+  // A pulse goes only to this pen, through this blower, which has the farm's whole timeout for it.
+  claim before devices.send_pulse(site, name, _, timeout) {
+    identical(site, blower) and name == pen.name and timeout == plan.pulse_timeout
+  }
+
+  // The ledger first has a tally that counts it and fits the ration.
+  claim before devices.send_pulse(_, _, sent, _) {
+    last Ledger.save(_, saved_pen, date, saved) returned _
       and saved_pen == pen.name
       and date == serving.date
-      and saved.fed_grams == old tally.fed_grams + sent
+      and has_more(saved, old tally, serving.meal, sent)
       and saved.fed_grams <= pen.daily_ration
   }
 
@@ -143,11 +193,25 @@ fn feed_pulse(
   // At most one pulse is sent, and it stays counted unless it was refused.
   claim devices.send_pulse.calls.size <= 1
   claim every devices.send_pulse(_, _, sent, _) returned answer {
-    tally.fed_grams
-      == old tally.fed_grams + if devices.outcome(answer) is :refused { 0 } else { sent }
+    has_more(tally, old tally, serving.meal, counted(sent, answer))
   }
 
-  claim if devices.send_pulse never called { tally.fed_grams == old tally.fed_grams }
+  claim if devices.send_pulse never called { has_more(tally, old tally, serving.meal, 0) }
+
+  // No save goes to another pen or day, loses earlier feed, or leaves out a pulse that counts.
+  claim before Ledger.save(_, name, date, saved) {
+    name == pen.name
+      and date == serving.date
+      and saved.fed_grams >= old tally.fed_grams
+      and every devices.send_pulse(_, _, sent, _) returned answer {
+        has_more(saved, old tally, serving.meal, counted(sent, answer))
+      }
+  }
+
+  // A failure has sent nothing and counted nothing.
+  claim if fails {
+    devices.send_pulse never called and identical(tally, old tally)
+  }
 
   var charged = copy tally
   grams = try charged.charge(serving.meal, pen.pulse_grams, pen.daily_ration)

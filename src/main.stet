@@ -14,6 +14,11 @@ import ./ledger { Ledger }
 
 // No pulse can get around the claims of `feed_pulse`.
 claim never uses network except [feeder.feed_pulse, devices.read_probe]
+claim never uses feeder.feed_pulse except [feeder.Feeder.take_turn]
+
+// Nor can a change to the ledger.
+claim never uses files except [files.read, Ledger.open, Ledger.save]
+claim never uses Ledger.save except [feeder.feed_pulse]
 
 // How long a shutdown may take once the last pulse has ended.
 const time_to_finish = 30s
