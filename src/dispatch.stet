@@ -2,7 +2,8 @@
 // them in turn, which is what keeps two pulses from sharing the blower.
 import client
 import tasks
-import ./farm { Blower, Farm }
+import web
+import ./farm { Blower, Farm, Pen }
 import ./feeder { Feeder }
 import ./ledger { Ledger }
 import ./monitor { LatestReadings, Readings }
@@ -14,14 +15,16 @@ const idle_interval = 1s
 // Feeds the farm until the task is canceled and the running pulses have ended. Returns a report on
 // each pen, in the farm file's order.
 pub fn run(plan: Farm, records: Ledger) -> List<PenReport> {
-  var by_blower = plan.blowers.map(blower => blower.pens.map(pen => Feeder.new(pen, blower.site)))
-  with Readings = LatestReadings.new(), Http = client.new_pool(quiet: true) {
-    _ = tasks.all(
-      () => tasks.each(edit by_blower, (i, feeders) => {
-        work_blower(plan.blowers[i], edit feeders, plan, records)
-      }),
+  // Each pulse is for a pen just as the farm lists it, and goes to the blower that lists it.
+  claim before feeder.feed_pulse(_, pen, site, _, farm, _) {
+    identical(farm, plan) and any blower in plan.blowers { lists(blower, pen, site) }
+  }
+
+  var by_blower = with Readings = LatestReadings.new(), Http = client.new_pool(quiet: true) {
+    tasks.all(
+      () => tasks.map(plan.blowers, blower => work_blower(blower, plan, records)),
       () => tasks.map(plan.pens(), pen => monitor.watch(pen, plan.poll_interval)),
-    )
+    ).0
   }
 
   today = plan.calendar.date(Clock.now())
@@ -35,7 +38,24 @@ pub fn run(plan: Farm, records: Ledger) -> List<PenReport> {
   reports
 }
 
-fn work_blower(blower: Blower, edit feeders: [Feeder], plan: Farm, records: Ledger) {
+spec fn lists(blower: Blower, pen: Pen, site: web.Site) -> Bool {
+  identical(blower.site, site) and any listed in blower.pens { identical(listed, pen) }
+}
+
+spec fn are_feeders_of(feeders: [Feeder], blower: Blower) -> Bool {
+  feeders.size == blower.pens.size and every i, each in feeders {
+    identical(each.pen, blower.pens[i]) and identical(each.blower, blower.site)
+  }
+}
+
+// Serves the blower's pens until the task is canceled, and returns their feeders.
+fn work_blower(blower: Blower, plan: Farm, records: Ledger) -> List<Feeder> {
+  claim are_feeders_of(result, blower)
+  claim before feeder.feed_pulse(_, pen, site, _, farm, _) {
+    identical(farm, plan) and lists(blower, pen, site)
+  }
+
+  var feeders = blower.pens.map(pen => Feeder.new(pen, blower.site))
   wait_out_pulse(blower, plan)  // An earlier run may have been killed in the middle of one.
   while not tasks.is_canceled() {
     var was_idle = true
@@ -47,6 +67,8 @@ fn work_blower(blower: Blower, edit feeders: [Feeder], plan: Farm, records: Ledg
 
     if was_idle { _ = tasks.sleep(idle_interval) }
   }
+
+  feeders
 }
 
 // Leaves the blower alone for as long as a pulse can take. A cancel ends this wait early, but then
