@@ -3,6 +3,7 @@
 import client
 import tasks
 import web
+import ./devices
 import ./farm { Blower, Farm, Pen }
 import ./feeder { Feeder }
 import ./ledger { Ledger }
@@ -19,6 +20,14 @@ pub fn run(plan: Farm, records: Ledger) -> List<PenReport> {
   claim before feeder.feed_pulse(_, pen, site, _, farm, _) {
     identical(farm, plan) and any blower in plan.blowers { lists(blower, pen, site) }
   }
+
+  // There are just as many tasks that send pulses as there are blowers, and each has one of those.
+  claim before work_blower(blower, _, _) {
+    any listed in plan.blowers { identical(listed, blower) }
+  }
+
+  claim work_blower.calls.size == plan.blowers.size
+  claim never uses feeder.feed_pulse except [work_blower]
 
   var by_blower = with Readings = LatestReadings.new(), Http = client.new_pool(quiet: true) {
     tasks.all(
@@ -55,14 +64,29 @@ fn work_blower(blower: Blower, plan: Farm, records: Ledger) -> List<Feeder> {
     identical(farm, plan) and lists(blower, pen, site)
   }
 
+  // No pulse starts while another is waiting for its answer.
+  claim before devices.send_pulse(_, _, _, _) {
+    devices.send_pulse.calls.all(call => call.result is not none)
+  }
+
+  // A whole timeout is slept before the first pulse, and after each that's unconfirmed.
+  claim before devices.send_pulse(_, _, _, _) { sleep_in_full(plan.pulse_timeout) returned true }
+  claim before devices.send_pulse(_, _, _, _) {
+    after devices.send_pulse returned answer {
+      devices.outcome(answer) is not :unconfirmed or sleep_in_full(plan.pulse_timeout) returned true
+    }
+  }
+
   var feeders = blower.pens.map(pen => Feeder.new(pen, blower.site))
-  wait_out_pulse(blower, plan)  // An earlier run may have been killed in the middle of one.
+
+  // An earlier run may have been killed in the middle of a pulse.
+  if not wait_out_pulse(blower, plan) { return feeders }
   while not tasks.is_canceled() {
     var was_idle = true
     for edit feeder in feeders {
       outcome = feeder.take_turn(plan, records) else continue
       was_idle = false
-      if outcome is :unconfirmed { wait_out_pulse(blower, plan) }
+      if outcome is :unconfirmed and not wait_out_pulse(blower, plan) { return feeders }
     }
 
     if was_idle { _ = tasks.sleep(idle_interval) }
@@ -71,9 +95,12 @@ fn work_blower(blower: Blower, plan: Farm, records: Ledger) -> List<Feeder> {
   feeders
 }
 
-// Leaves the blower alone for as long as a pulse can take. A cancel ends this wait early, but then
-// no pulse starts.
-fn wait_out_pulse(blower: Blower, plan: Farm) {
+// Leaves the blower alone for as long as a pulse can take. Returns false if a cancel ended the
+// wait early, since the blower may then still be busy.
+fn wait_out_pulse(blower: Blower, plan: Farm) -> Bool {
   Log.line("{blower.name}: waiting {plan.pulse_timeout}, in case a pulse is still running")
-  _ = tasks.sleep(plan.pulse_timeout)
+  sleep_in_full(plan.pulse_timeout)
 }
+
+// This has a name of its own so that a claim can ask about it.
+fn sleep_in_full(time: Duration) -> Bool { tasks.sleep(time) is :woke }
