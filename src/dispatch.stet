@@ -2,6 +2,7 @@
 // them in turn, which is what keeps two pulses from sharing the blower.
 import client
 import tasks
+import time { Date }
 import web
 import ./devices
 import ./farm { Blower, Farm, Pen }
@@ -21,27 +22,47 @@ pub fn run(plan: Farm, records: Ledger) -> List<PenReport> {
     identical(farm, plan) and any blower in plan.blowers { lists(blower, pen, site) }
   }
 
-  // There are just as many tasks that send pulses as there are blowers, and each has one of those.
-  claim before work_blower(blower, _, _) {
-    any listed in plan.blowers { identical(listed, blower) }
+  // Each blower is worked by one task, and no other sends pulses.
+  claim every listed in plan.blowers {
+    any work_blower(blower, _, _) returned _ { identical(listed, blower) }
   }
 
   claim work_blower.calls.size == plan.blowers.size
   claim never uses feeder.feed_pulse except [work_blower]
 
-  var by_blower = with Readings = LatestReadings.new(), Http = client.new_pool(quiet: true) {
+  // Each task ends with a feeder for each of its pens, and there's a report with each one's total.
+  claim every work_blower(_, _, _) returned feeders {
+    every each in feeders {
+      any report in result { is_report_on(report, each) }
+    }
+  }
+
+  (by_blower, _) = with Readings = LatestReadings.new(), Http = client.new_pool(quiet: true) {
     tasks.all(
       () => tasks.map(plan.blowers, blower => work_blower(blower, plan, records)),
       () => tasks.map(plan.pens(), pen => monitor.watch(pen, plan.poll_interval)),
-    ).0
+    )
+  }
+
+  prove every work_blower(_, _, _) returned feeders {
+    any kept in by_blower { identical(kept, feeders) }
   }
 
   today = plan.calendar.date(Clock.now())
+  report_on(by_blower.flat_map(feeders => copy feeders), today, records)
+}
+
+spec fn is_report_on(report: PenReport, source: Feeder) -> Bool {
+  report.pen == source.pen.name and report.run == source.run
+}
+
+fn report_on(take feeders: List<Feeder>, today: Date, records: Ledger) -> List<PenReport> {
+  claim result.size == (old feeders).size
+  claim every i, report in result { is_report_on(report, (old feeders)[i]) }
+
   var reports = List<PenReport>()
-  for edit feeders in by_blower {
-    for edit feeder in feeders {
-      reports.push(tasks.uncanceled(forever, () => feeder.report(today, records)))
-    }
+  for edit each in feeders {
+    reports.push(tasks.uncanceled(forever, () => each.report(today, records)))
   }
 
   reports
@@ -76,6 +97,9 @@ fn work_blower(blower: Blower, plan: Farm, records: Ledger) -> List<Feeder> {
       devices.outcome(answer) is not :unconfirmed or sleep_in_full(plan.pulse_timeout) returned true
     }
   }
+
+  // The feeders' totals add up to all that this task has fed.
+  claim result.sum(each => each.run.fed_grams) == feeder.fed_so_far()
 
   var feeders = blower.pens.map(pen => Feeder.new(pen, blower.site))
 

@@ -21,7 +21,7 @@ pub type Feeder {
   pub readonly blower: web.Site,
   day: Day? = none,
   serving: Serving? = none,  // as of the pen's last turn
-  run: RunTotal = RunTotal {},
+  pub readonly run: RunTotal = RunTotal {},
   next_try: MonotonicTime = MonotonicTime.distant_past(),
   retry_delay: Duration = first_retry_delay,
 }
@@ -52,6 +52,17 @@ pub type Feeder {
       is_tally_for(day.tally, @pen, day.date, old @day)
     }
   }
+  // The run's total grows by each pulse that counts as fed, and by nothing else.
+  claim every method {
+    every devices.send_pulse(_, _, sent, _) returned answer {
+      doubtful = if devices.outcome(answer) is :unconfirmed { sent } else { 0 }
+      @run.fed_grams == old @run.fed_grams + counted(sent, answer)
+        and @run.unconfirmed_grams == old @run.unconfirmed_grams + doubtful
+    }
+  }
+  claim every method {
+    if devices.send_pulse never called { @run == old @run }
+  }
 
 // It's the pen's tally for this date, as it was kept or as it has just been loaded.
 spec fn is_tally_for(tally: Tally, pen: Pen, date: Date, kept: Day?) -> Bool {
@@ -61,10 +72,19 @@ spec fn is_tally_for(tally: Tally, pen: Pen, date: Date, kept: Day?) -> Bool {
     }
 }
 
+// All that the pulses so far count for.
+pub spec fn fed_so_far() -> Int {
+  feed_pulse.calls.sum(call => {
+    if call.result is some(some(pulse)) and pulse.outcome is not :refused { pulse.grams } else { 0 }
+  })
+}
+
 pub fn Feeder.new(take pen: Pen, take blower: web.Site) -> Feeder { Feeder { pen, blower } }
 
 // Sends the pen one pulse if it's due one and may have it, and returns how that ended.
 pub fn Feeder.take_turn(edit self, plan: Farm, records: Ledger) -> Outcome? {
+  claim @run.fed_grams == old @run.fed_grams + fed_so_far()
+
   current = plan.calendar.serving(@pen.meals, Clock.now())
   if replace(edit @serving, current) is some(last) and current != last { @end_meal(last, records) }
 
@@ -77,8 +97,6 @@ pub fn Feeder.take_turn(edit self, plan: Farm, records: Ledger) -> Outcome? {
   }
 
   pulse = try sent
-  if pulse.outcome is not :refused { @run.fed_grams += pulse.grams }
-  if pulse.outcome is :unconfirmed { @run.unconfirmed_grams += pulse.grams }
   if pulse.outcome is :confirmed { @retry_delay = first_retry_delay } else { @back_off() }
   pulse.outcome
 }
@@ -100,6 +118,9 @@ fn Feeder.back_off(edit self) {
 }
 
 pub fn Feeder.report(edit self, date: Date, records: Ledger) -> PenReport {
+  claim result.pen == @pen.name and result.run == @run and result.date == date
+  claim if result.today is some(tally) { is_tally_for(tally, @pen, date, old @day) }
+
   today = @read_tally(date, records)
   PenReport { pen: @pen.name, run: @run, date, today, daily_ration: @pen.daily_ration }
 }
@@ -121,7 +142,10 @@ fn Feeder.turn_to(edit self, date: Date, records: Ledger) {
 fn Feeder.serve(edit self, serving: Serving, plan: Farm, records: Ledger) -> Pulse? {
   @turn_to(serving.date, records)
   edit day = @day else panic("the day was just loaded")
-  feed_pulse(edit day.tally, @pen, @blower, serving, plan, records)
+  pulse = try feed_pulse(edit day.tally, @pen, @blower, serving, plan, records)
+  if pulse.outcome is not :refused { @run.fed_grams += pulse.grams }
+  if pulse.outcome is :unconfirmed { @run.unconfirmed_grams += pulse.grams }
+  pulse
 }
 
 fn may_start(pen: Pen, serving: Serving, plan: Farm) -> Bool {
@@ -207,6 +231,13 @@ fn feed_pulse(
         has_more(saved, old tally, serving.meal, counted(sent, answer))
       }
   }
+
+  // The result says what was sent.
+  claim every devices.send_pulse(_, _, sent, _) returned answer {
+    succeeds and result == Pulse { grams: sent, outcome: devices.outcome(answer) }
+  }
+
+  claim if succeeds and devices.send_pulse never called { result is none }
 
   // A failure has sent nothing and counted nothing.
   claim if fails {

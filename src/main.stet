@@ -11,6 +11,7 @@ import ./dispatch
 import ./farm { Farm, FarmFile }
 import ./feeder
 import ./ledger { Ledger }
+import ./report
 
 // No pulse can get around the claims of `feed_pulse`.
 claim never uses network except [feeder.feed_pulse, devices.read_probe]
@@ -45,13 +46,18 @@ fn log_plan(plan: Farm) {
 }
 
 fn feed_and_report(plan: Farm, records: Ledger) -> u8 {
+  // Unless the exit code says otherwise, every report's line was printed.
+  claim if result == 0 {
+    any dispatch.run(_, _) returned reports { io.printed() == report.text(reports) }
+  }
+
   reports = dispatch.run(plan, records)
-  text = reports.map(report => report.line()).join("")
+  text = report.text(reports)
   tasks.uncanceled(forever, () => io.write_stdout(text)) catch e {
     return io.report(1, "penfeed: the report was lost: {e}")
   }
 
-  if reports.any(report => report.today is none) { 1 } else { 0 }
+  if reports.any(pen => pen.today is none) { 1 } else { 0 }
 }
 
 fn main() -> u8 {

@@ -8,7 +8,16 @@ pub data RunTotal { fed_grams: i128 = 0, unconfirmed_grams: i128 = 0 }
 // `today` includes earlier runs, and is none if the ledger can't be read.
 pub data PenReport { pen: Text, run: RunTotal, date: Date, today: Tally?, daily_ration: Portion }
 
-pub fn PenReport.line(self) -> Text {
+pub fn text(reports: [PenReport]) -> Text {
+  claim result == reports.flat_map(report => report.line().bytes)
+
+  reports.map(report => report.line()).join("")
+}
+
+fn PenReport.line(self) -> Text {
+  // A line begins with its pen and all that this run has fed it.
+  claim result.starts_with("{@pen}: {@run.fed_grams} g")
+
   today = if @today is some(tally) {
     "{tally.fed_grams} g of {@daily_ration} g{doubt(tally.unconfirmed_grams())}"
   } else {
