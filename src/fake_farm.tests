@@ -42,7 +42,7 @@ pub type Probe = reads(F64) | lags(by: Duration) | frozen(since: Moment) | dead
 // What a blower does with a pen's pulses. All but `jammed` send the pellets.
 pub type Pipe = clear | slow | jammed | hangs_up | reports_an_error | never_answers
 
-pub data Blown { pen: Text, grams: Int, at: Moment, had_oxygen: Bool }
+pub data Blown { pen: Text, grams: Int, at: Moment, had_oxygen: Bool, is_confirmed: Bool }
 
 const pulse_time = 5s
 const time_in_transit = 100ms  // A reading and a pulse may cross on the network.
@@ -100,7 +100,8 @@ fn FakeFarm.answer_pulse(edit self, request: PeerRequest) -> FakeResponse {
   duration = if pipe is :clear { pulse_time } else { (@setup.pulse_timeout else 30s) - 1s }
   @busy_until[request.peer] = now + duration
   had_oxygen = @safe_until.get(pen) is some(end) and request.at <= end + time_in_transit
-  @blown.push(Blown { pen, grams, at: request.at, had_oxygen })
+  is_confirmed = pipe is :clear | :slow
+  @blown.push(Blown { pen, grams, at: request.at, had_oxygen, is_confirmed })
 
   date = time.date(request.at)
   today = @blown.filter(pulse => pulse.pen == pen and time.date(pulse.at) == date)

@@ -1,13 +1,70 @@
 // Runs the whole program through a meal under generated faults: kills, power cuts, a failing disk,
 // and calls that are lost or late. The fake farm checks the ration and the blowers at every pulse.
-import server/scenarios { Peers, power_loss, wait }
+import server/scenarios { HostProcess, Peers, power_loss, wait }
 import ./fake_farm {
   FakeFarm, Pipe, farm_time, saved_tally, start_feeding, stop_feeding, wait_until, with_farm,
 }
 
 with scenarios, Peers = FakeFarm {}
 
-test "whatever fails, all that went out is counted, and no pen is overfed or fed without oxygen" {
+data Amount { fed: Int, unconfirmed: Int }
+data Reported { run: Amount, today: Amount? }
+
+// Reads text that begins with "1200 g", and may go on to say "(500 g unconfirmed)".
+fn parse_amount(text: Str) -> Amount? {
+  (_, doubt) = text.cut('(')
+  unconfirmed = if doubt is some(rest) { try rest.cut(' ').0.to_int() } else { 0 }
+  Amount { fed: try text.trim().cut(' ').0.to_int(), unconfirmed }
+}
+
+fn reported(process: HostProcess, pen: Str) -> Reported {
+  report = process.stdout()
+  [line] = report.lines().filter_map(line => line.strip_prefix("{pen}: "))
+    else panic("the report should have one line for each pen")
+  (run, today) = line.cut(',')
+  Reported {
+    run: parse_amount(run) else panic("a line with no amount"),
+    today: parse_amount(today else panic("a line with no second part")),
+  }
+}
+
+// What the pen's blower has sent it, leaving out the farm's first `earlier` pulses.
+fn blown_since(earlier: Int, pen: Str) -> Amount {
+  pulses = Peers.blown[earlier..].filter(pulse => pulse.pen == pen)
+  Amount {
+    fed: pulses.sum(pulse => pulse.grams),
+    unconfirmed: pulses.sum(pulse => if pulse.is_confirmed { 0 } else { pulse.grams }),
+  }
+}
+
+// Stops a run that began after `earlier` pulses, and that no generated fault has touched. Its
+// report has to give exactly what the blowers have sent since, and what the ledger has for the day.
+fn stop_and_check_report(process: HostProcess, earlier: Int) {
+  stop_feeding(process)
+  for pen in ["A", "B", "C"] {
+    tally = saved_tally(pen)
+    today = Amount { fed: tally.fed_grams, unconfirmed: tally.unconfirmed_grams() }
+    expect reported(process, pen) == Reported { run: blown_since(earlier, pen), today }
+    expect blown_since(0, pen).fed <= today.fed
+  }
+}
+
+// A lost call can leave a pulse in doubt though it never went out, so this report has a range.
+fn check_report_after_faults(process: HostProcess) {
+  if process.stderr().contains("the report was lost") {
+    expect process.exit_code() == 1
+    return
+  }
+
+  expect process.exit_code() == if process.stdout().contains("an unknown amount") { 1 } else { 0 }
+  for pen in ["A", "B", "C"] {
+    (report, sent) = (reported(process, pen), Peers.pulses(pen).sum())
+    expect report.run.fed - report.run.unconfirmed <= sent <= report.run.fed
+    if report.today is some(today) { expect today == report.run }
+  }
+}
+
+test "whatever fails, all feed is counted and reported, and no pen is overfed or fed without oxygen" {
   set_time_limit(300s)
   with_farm(() => {
     Peers.probes["C"] = :reads(4.0)
@@ -19,9 +76,13 @@ test "whatever fails, all that went out is counted, and no pen is overfed or fed
       _ = first.wait_for_exit(2m)
     })
 
+    // A pulse of the first run may arrive late, while the second is still waiting it out.
     second = start_feeding()
-    wait(1m)
-    stop_feeding(second)
+    wait(29.8s)
+    if first.exit_code() != 137 { check_report_after_faults(first) }  // It wasn't killed.
+    earlier = Peers.blown.size
+    wait(30.2s)
+    stop_and_check_report(second, earlier)
 
     expect Peers.pulses("C") == []
     for pen in ["A", "B"] {
@@ -50,10 +111,12 @@ type Event =
 
 type Story = List<(Pause, Event)> where it.size <= 8
 
-test "after any mix of troubles, each pen has had exactly its meal" (story: Story) {
+test "after any mix of troubles, each pen has had exactly its meal, as the reports say" (
+  story: Story,
+) {
   set_time_limit(300s)
   with_farm(() => {
-    var process = start_feeding()
+    var process = start_feeding(), earlier = 0
     wait_until("09:00:45")
     for (seconds, event) in story {
       wait(1s * seconds)
@@ -64,12 +127,14 @@ test "after any mix of troubles, each pen has had exactly its meal" (story: Stor
         :probe_recovers(pen) => Peers.probes[pen.text] = :reads(9.0)
         :pipe_becomes(pen, pipe) => Peers.pipes[pen.text] = pipe
         :restart => {
-          stop_feeding(process)
+          stop_and_check_report(process, earlier)
           process = start_feeding()
+          earlier = Peers.blown.size
         }
         :power_cut => {
           power_loss()
           process = start_feeding()
+          earlier = Peers.blown.size
         }
       }
     }
@@ -77,7 +142,7 @@ test "after any mix of troubles, each pen has had exactly its meal" (story: Stor
     Peers.probes.clear()
     Peers.pipes.clear()
     wait_until("09:09")
-    stop_feeding(process)
+    stop_and_check_report(process, earlier)
 
     expect Peers.blown.all(pulse => pulse.had_oxygen)
     had_power_cut = story.any(((_, event)) => event is :power_cut)
