@@ -22,10 +22,12 @@ pub data PenSetup {
   max_reading_age: Duration = 45s,
 }
 
-// What the manager asks for. The farm file is written from this, and the devices judge by it.
+// What the manager asks for. The farm file is written from this, and the devices judge by it. A
+// setting that's none is left to its default.
 pub data Setup {
   meal_window: Duration = 8m,
-  pulse_timeout: Duration? = none,  // If it's none, the farm file leaves it to the default.
+  poll_interval: Duration? = none,
+  pulse_timeout: Duration? = none,
   pens: List<PenSetup> = [
     PenSetup { name: "A", blower: "north" },
     PenSetup { name: "B", blower: "north" },
@@ -37,7 +39,7 @@ fn Setup.pen(self, name: Str) -> PenSetup {
   @pens.first_where(pen => pen.name == name) else panic("a pen that the farm doesn't have")
 }
 
-pub type Probe = reads(F64) | lags(by: Duration) | frozen(since: Moment) | dead
+pub type Probe = reads(F64) | lags(by: Duration) | frozen(since: Moment) | dead | hangs
 
 // What a blower does with a pen's pulses. All but `jammed` send the pellets.
 pub type Pipe = clear | slow | jammed | hangs_up | reports_an_error | never_answers
@@ -50,6 +52,7 @@ const time_in_transit = 100ms  // A reading and a pulse may cross on the network
 pub shared type FakeFarm {
   pub setup: Setup = Setup {},
   pub pipes: Map<Text, Pipe> = Map(),  // A pipe that isn't listed is clear.
+  pub polls: Map<Text, Int> = Map(),   // how many each probe has had
   pub refused_at: List<Moment> = [],
   pub blown: List<Blown> = [],
   pub safe_until: Map<Text, Moment> = Map(),  // by the last reading that each probe gave
@@ -68,11 +71,13 @@ pub FakeFarm is Peers {
 }
 
 fn FakeFarm.answer_poll(edit self, pen: Str, now: Moment) -> FakeResponse {
+  @polls.increment(pen)
   (level, age) = match @probes.get(pen) else Probe.reads(9.0) {
     :reads(level) => (level, 0s)
     :lags(by) => (9.0, by)
     :frozen(since) => (9.0, now - since)
     :dead => return FakeResponse { status: 500 }
+    :hangs => return FakeResponse { delay_ms: 1h.ms() }
   }
 
   wanted = @setup.pen(pen)
@@ -137,10 +142,14 @@ fn Setup.blower_entry(self, name: Str) -> Text {
     """
 }
 
+fn setting(name: Str, value: Duration?) -> Text {
+  value.map(time => "\"{name}\": {time.seconds()},") else ""
+}
+
 pub fn Setup.farm_file(self) -> Text {
-  timeout = @pulse_timeout.map(time => "\"pulse_timeout_seconds\": {time.seconds()},") else ""
   """
-    \{"time_zone": "UTC", "meal_window_seconds": {@meal_window.seconds()}, {timeout}
+    \{"time_zone": "UTC", "meal_window_seconds": {@meal_window.seconds()},
+     {setting("poll_seconds", @poll_interval)} {setting("pulse_timeout_seconds", @pulse_timeout)}
      "blowers": [{@blower_entry("north")}, {@blower_entry("south")}]\}
     """
 }

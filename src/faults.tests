@@ -104,6 +104,7 @@ type Event =
   | oxygen_falls(PenName)
   | probe_freezes(PenName)
   | probe_dies(PenName)
+  | probe_hangs(PenName)
   | probe_recovers(PenName)
   | pipe_becomes(PenName, Pipe)
   | restart
@@ -124,6 +125,7 @@ test "after any mix of troubles, each pen has had exactly its meal, as the repor
         :oxygen_falls(pen) => Peers.probes[pen.text] = :reads(4.0)
         :probe_freezes(pen) => Peers.probes[pen.text] = :frozen(farm_time())
         :probe_dies(pen) => Peers.probes[pen.text] = :dead
+        :probe_hangs(pen) => Peers.probes[pen.text] = :hangs
         :probe_recovers(pen) => Peers.probes[pen.text] = :reads(9.0)
         :pipe_becomes(pen, pipe) => Peers.pipes[pen.text] = pipe
         :restart => {

@@ -92,13 +92,27 @@ test "a pulse that's being saved when the next meal begins gives way to that mea
 
 test "a pen with a low, old or missing reading waits for a safe one, while the others eat" {
   with_farm(() => {
-    Peers.probes["A"] = each(Probe.reads(6.4), Probe.frozen(farm_time()), Probe.dead)
+    Peers.probes["A"] = each(Probe.reads(6.4), Probe.frozen(farm_time()), Probe.dead, Probe.hangs)
     process = start_feeding()
     wait_until("09:03")
     expect pulses("A") == [] and pulses("B") == whole_meal and pulses("C") == whole_meal
     Peers.probes["A"] = :reads(6.5)
     wait_until("09:04")
     expect pulses("A") == whole_meal
+    stop_feeding(process)
+  })
+}
+
+test "probes are polled as often as the manager asks, and one that hangs holds up no other" {
+  // A poll that hangs is given up after 5 s.
+  (asked, polls, hung_polls) = each((none, 12, 8), (some(3s), 40, 15), (some(40s), 3, 3))
+  Peers.setup.poll_interval = asked
+  with_farm(Peers.setup, () => {
+    Peers.probes["A"] = :hangs
+    process = start_feeding()
+    wait(119s)
+    expect Peers.polls["B"] == polls and Peers.polls["C"] == polls
+    expect Peers.polls["A"] == hung_polls
     stop_feeding(process)
   })
 }

@@ -11,18 +11,38 @@ pub type LatestReadings { by_pen: Map<Text, Reading> }
 pub fn LatestReadings.new() -> LatestReadings { LatestReadings { by_pen: Map() } }
 
 pub fn LatestReadings.note(edit self, pen: Str, reading: Reading) {
+  // A reading is weighed against this pen's last one, and touches no other pen.
+  claim identical(@latest(pen), oxygen.combine((old self).latest(pen), reading))
+  claim every other: Text {
+    other == pen or identical(@latest(other), (old self).latest(other))
+  }
+
   @by_pen[pen] = oxygen.combine(@latest(pen), reading)
 }
 
 pub fn LatestReadings.latest(self, pen: Str) -> Reading? { @by_pen.get(pen) }
 
 pub fn verdict(pen: Pen) -> Verdict {
+  // A pen is judged by its own reading and its own limits, at the present time.
+  claim any Readings.latest(name) returned latest {
+    name == pen.name
+      and any Instant.now returned now { result == oxygen.judge(latest, pen.oxygen_limits, now) }
+  }
+
   oxygen.judge(Readings.latest(pen.name), pen.oxygen_limits, Instant.now())
 }
 
 // Polls one pen's probe until the task is canceled. A poll that fails leaves the last reading to
 // grow stale. Only changes are logged, since a probe may be dead for days.
 pub fn watch(pen: Pen, interval: Duration) {
+  // A pen's readings come from its own probe.
+  claim before Readings.note(name, noted) {
+    name == pen.name
+      and last devices.read_probe(probe) returned reading
+      and identical(probe, pen.probe)
+      and identical(reading, noted)
+  }
+
   var logged: Verdict? = none, was_failing = false
   loop {
     failure: LogLine? = {
