@@ -60,6 +60,18 @@ data PenEntry {
 }
 
 pub fn FarmFile.check(self) -> Farm {
+  // The farm has the file's timings, and each blower has the pens that are listed under it.
+  claim if succeeds {
+    result.pulse_timeout == @pulse_timeout_seconds
+      and result.poll_interval == @poll_seconds
+      and result.calendar.meal_window == @meal_window_seconds
+      and result.blowers.size == @blowers.size
+      and every i, entry in @blowers { has_pens_of(result.blowers[i], entry) }
+  }
+
+  // No two pens have one name, and so one count in the ledger.
+  claim if succeeds { are_distinct(result.pens().map(pen => pen.name)) }
+
   zone = tzdata.load(@time_zone)
     else fail settings.invalid("time_zone", "{@time_zone} isn't a zone's name, as Europe/Oslo is")
   farm = Farm {
@@ -78,11 +90,35 @@ pub fn FarmFile.check(self) -> Farm {
   farm
 }
 
+spec fn has_pens_of(blower: Blower, entry: BlowerEntry) -> Bool {
+  blower.pens.size == entry.pens.size
+    and every i, pen in entry.pens { has_settings_of(blower.pens[i], pen) }
+}
+
+spec fn has_settings_of(pen: Pen, entry: PenEntry) -> Bool {
+  pen.name == entry.name
+    and pen.pulse_grams == entry.pulse_grams
+    and pen.daily_ration == entry.daily_ration_grams
+    and pen.meals.sum(meal => meal.grams) == entry.daily_ration_grams
+    and pen.oxygen_limits.min_level == entry.min_oxygen_mg_per_l
+    and pen.oxygen_limits.max_age == entry.max_reading_age_seconds
+}
+
+spec fn are_distinct(names: [Text]) -> Bool {
+  every j in 0..names.size {
+    every i in 0..j { names[i] != names[j] }
+  }
+}
+
 fn BlowerEntry.check(self) -> Blower {
+  claim if succeeds { has_pens_of(result, self) }
+
   Blower { name: @name, site: device_site(@name, @url), pens: @pens.map(entry => entry.check()) }
 }
 
 fn PenEntry.check(self) -> Pen {
+  claim if succeeds { has_settings_of(result, self) }
+
   Pen {
     name: @name,
     probe: device_site(@name, @probe_url),
@@ -106,6 +142,8 @@ fn device_site(owner: Name, address: Setting) -> web.Site {
 
 // Case is ignored, as it is in host names and on some disks.
 fn refuse_repeats(names: [Text]) {
+  claim if succeeds { are_distinct(names) }
+
   var seen = Set<Text>()
   for name in names {
     if not seen.add(name.lower_ascii().trim_suffix("/")) {

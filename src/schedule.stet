@@ -8,8 +8,13 @@ pub type MealTimes = List<TimeOfDay>
 
 // Splits the ration evenly among the meals. The earlier ones get the odd grams.
 pub fn plan_meals(times: MealTimes, daily_ration: Portion) -> List<Meal> {
+  claim result.sum(meal => meal.grams) == daily_ration
+
   var meals = List<Meal>(), left: Grams = daily_ration
   for done, at in times.sorted() {
+    invariant meals.sum(meal => meal.grams) + left == daily_ration
+    invariant done < times.size or left == 0
+
     grams = left.ceil_div(times.size - done)
     meals.push(Meal { at, grams })
     left -= grams
