@@ -35,6 +35,17 @@ pub type Outcome =
 
 // Asks for one pulse, once, and waits for it to end.
 pub fn send_pulse(blower: web.Site, pen: Str, grams: Portion, timeout: Duration) -> web.SendResult {
+  // One request goes to this blower, for this pen and amount, with 2 s to connect and no repeat.
+  claim web.Client.send.calls.size == 1
+  claim before web.Client.send(client, _, request) {
+    identical(client.site, blower)
+      and request.body is :json(sent)
+      and sent == json.encode(PulseRequest { pen, grams })
+      and request.status_only
+      and request.timeout == timeout
+      and client.network?.connect_timeout == 2s
+  }
+
   body = json.encode(PulseRequest { pen, grams })
   network = web.Network { connect_timeout }
 

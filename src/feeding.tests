@@ -231,6 +231,20 @@ test "after a power cut in the middle of a pulse, the next run sends just the re
   })
 }
 
+test "a refused pulse costs the pen no feed after a power cut either" {
+  with_farm(() => {
+    Peers.pipes["C"] = :jammed
+    _ = start_feeding()
+    wait_until("09:01:02")
+    power_loss()
+    Peers.pipes.clear()
+    process = start_feeding()
+    wait_until("09:03")
+    expect Peers.refused_at.size == 1 and pulses("C") == whole_meal
+    stop_feeding(process)
+  })
+}
+
 test "a meal that's moved after it was eaten doesn't bring a second ration" {
   with_farm(() => {
     for (first_meal, until) in [("09:01", "09:02"), ("09:03", "09:04"), ("09:05", "09:06")] {

@@ -23,6 +23,10 @@ pub fn Ledger.open(folder: Path) -> Ledger {
 
 // Only a missing file means that nothing was fed.
 pub fn Ledger.load(self, pen: Str, date: Date) -> Tally {
+  claim if succeeds {
+    io.read returned _ or io.read failed io.Error { reason: :missing, .. }
+  }
+
   file = file_name(pen, date)
   saved = io.read("{@folder}/{file}") catch io.Error { reason: :missing, .. } { return Tally.new() }
   json.decode_saved<Tally>(saved) catch error { fail Damaged { file, error } }

@@ -38,6 +38,12 @@ test "a damaged file isn't taken for a day without feed" {
   expect ledger.load("A", monday) fails Damaged { .. }
 }
 
+test "nor is a file that can't be read" {
+  ledger = Ledger.open("ledger")
+  io.make_folders("ledger/2027-03-01.A.json")
+  expect ledger.load("A", monday) fails io.Error { reason: :is_folder, .. }
+}
+
 test "only one run at a time has a ledger" {
   _first = Ledger.open("ledger")
   expect Ledger.open("ledger") fails io.Error { reason: :busy, .. }

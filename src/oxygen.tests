@@ -18,6 +18,13 @@ test "a reading goes stale though the clock was set back, or the machine slept" 
   expect judge(reading(9.0, then), limits, each(set_back, slept)) == :stale
 }
 
+test "the age that a reading arrived with counts by either clock" {
+  then = Instant.now()
+  set_back = Instant { wall: then.wall - 1h, steady: then.steady + 31s }
+  slept = Instant { wall: then.wall + 31s, steady: then.steady + 1s }
+  expect judge(reading(9.0, then.minus(30s)), limits, each(set_back, slept)) == :stale
+}
+
 test "only a newer reading ends a pause, but any low one begins it" {
   now = Instant.now()
   earlier = now.minus(5s)
