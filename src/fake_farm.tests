@@ -9,6 +9,7 @@ import server/scenarios {
   wait,
 }
 import time
+import tzdata
 import ./main
 import ./ration { Tally }
 
@@ -25,7 +26,8 @@ pub data PenSetup {
 // What the manager asks for. The farm file is written from this, and the devices judge by it. A
 // setting that's none is left to its default.
 pub data Setup {
-  meal_window: Duration = 8m,
+  time_zone: Text = "UTC",
+  meal_window: Duration? = 8m,
   poll_interval: Duration? = none,
   pulse_timeout: Duration? = none,
   pens: List<PenSetup> = [
@@ -108,8 +110,9 @@ fn FakeFarm.answer_pulse(edit self, request: PeerRequest) -> FakeResponse {
   is_confirmed = pipe is :clear | :slow
   @blown.push(Blown { pen, grams, at: request.at, had_oxygen, is_confirmed })
 
-  date = time.date(request.at)
-  today = @blown.filter(pulse => pulse.pen == pen and time.date(pulse.at) == date)
+  local = tzdata.load(@setup.time_zone) else panic("no such zone")
+  date = local.to_local(request.at).date
+  today = @blown.filter(pulse => pulse.pen == pen and local.to_local(pulse.at).date == date)
 
   // No pen gets more than its ration.
   expect today.sum(pulse => pulse.grams) <= wanted.daily_ration
@@ -148,7 +151,7 @@ fn setting(name: Str, value: Duration?) -> Text {
 
 pub fn Setup.farm_file(self) -> Text {
   """
-    \{"time_zone": "UTC", "meal_window_seconds": {@meal_window.seconds()},
+    \{"time_zone": "{@time_zone}", {setting("meal_window_seconds", @meal_window)}
      {setting("poll_seconds", @poll_interval)} {setting("pulse_timeout_seconds", @pulse_timeout)}
      "blowers": [{@blower_entry("north")}, {@blower_entry("south")}]\}
     """

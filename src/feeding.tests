@@ -44,6 +44,35 @@ test "each day has its own ration, even if the clock goes back to an earlier one
   })
 }
 
+test "meals, rations and the report go by the farm's own clock" {
+  Peers.setup.time_zone = "Pacific/Honolulu"  // It's 23:00 on the day before there.
+  for edit pen in Peers.setup.pens { pen.meal_times = ["23:01", "00:01"] }
+  with_farm(Peers.setup, () => {
+    first = start_feeding()
+    wait_until("09:02")
+    stop_feeding(first)
+    expect first.stdout().contains("A: 1200 g in this run, 1200 g of 2400 g on 2027-02-28\n")
+
+    move_clock(58m)
+    second = start_feeding()
+    wait_until("10:02")
+    stop_feeding(second)
+    expect second.stdout().contains("A: 1200 g in this run, 1200 g of 2400 g on 2027-03-01\n")
+    expect pulses("A") == whole_meal + whole_meal
+  })
+}
+
+test "a meal's window is an hour unless the manager gives another" {
+  Peers.setup.meal_window = none
+  with_farm(Peers.setup, () => {
+    move_clock(time_until("10:00:27"))
+    process = start_feeding()
+    wait(1m)
+    expect pulses("A") == [500] and pulses("B") == []  // B's turn would have come at 10:01:02.
+    stop_feeding(process)
+  })
+}
+
 // Runs the farm, with these meal times, for a minute either side of `end`. The disk is slow just
 // before then, so a pulse that's due 2 s before `end` is saved after it.
 fn feed_with_a_late_save(meal_times: List<Text>, end: Str) {
@@ -179,6 +208,22 @@ test "a refused pulse is retried less and less often, until the meal's window cl
   })
 }
 
+test "a confirmed pulse brings the wait back down to 5 s, and an unconfirmed one doesn't" {
+  (pipe, wanted) = each((Pipe.clear, 5s), (Pipe.hangs_up, 80s))
+  with_farm(() => {
+    Peers.pipes["C"] = :jammed
+    process = start_feeding()
+    wait_until("09:01:20")  // It has been refused three times.
+    Peers.pipes["C"] = pipe
+    wait_until("09:01:39")
+    Peers.pipes["C"] = :jammed
+    wait_until("09:04")
+    expect pulses("C") == [500]
+    expect wanted <= Peers.refused_at[4] - Peers.refused_at[3] <= wanted + 1.5s
+    stop_feeding(process)
+  })
+}
+
 test "a jammed pipe or a dead blower holds up no other pen, and costs its own no feed" {
   with_farm(() => {
     Peers.pipes["A"] = :jammed
@@ -279,6 +324,7 @@ test "a damaged file stops only its own pen, until it's dealt with" {
     wait_until("09:02")
     expect pulses("A") == [] and pulses("B") == whole_meal
     expect read_file("ledger/2027-03-01.A.json") == "oops"
+    expect process.stderr().count("the ledger can't be kept") == 4  // It waits 5, 10, 20 and 40 s.
     remove_file("ledger/2027-03-01.A.json")
     wait_until("09:04")
     expect pulses("A") == whole_meal
