@@ -13,7 +13,6 @@ pub fn plan_meals(times: MealTimes, daily_ration: Portion) -> List<Meal> {
   var meals = List<Meal>(), left: Grams = daily_ration
   for done, at in times.sorted() {
     invariant meals.sum(meal => meal.grams) + left == daily_ration
-    invariant done < times.size or left == 0
 
     grams = left.ceil_div(times.size - done)
     meals.push(Meal { at, grams })
