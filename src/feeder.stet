@@ -79,7 +79,12 @@ pub spec fn fed_so_far() -> Int {
   })
 }
 
-pub fn Feeder.new(take pen: Pen, take blower: web.Site) -> Feeder { Feeder { pen, blower } }
+pub fn Feeder.new(take pen: Pen, take blower: web.Site) -> Feeder {
+  // It has fed nothing, and has no tally until it loads one.
+  claim result.day is none and result.run.fed_grams == 0 and result.run.unconfirmed_grams == 0
+
+  Feeder { pen, blower }
+}
 
 // Sends the pen one pulse if it's due one and may have it, and returns how that ended.
 pub fn Feeder.take_turn(edit self, plan: Farm, records: Ledger) -> Outcome? {
