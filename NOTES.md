@@ -15,6 +15,7 @@
 4. A blower is never asked to serve two pens at once.
 5. A paused pen, a dead probe or a broken blower doesn't stop the other pens' meals.
 6. Once it's told to stop, it starts no pulse, and its report leaves out no feed that went out.
+7. A pen is fed by its own settings, through its own blower, and no pulse starts outside its meal.
 
 ## Other rules
 - A meal ends when its window closes, the pen's next meal begins or the day ends. A run that starts
@@ -27,8 +28,8 @@
 - After a refused or unconfirmed pulse, or trouble with the ledger, that pen waits 5 s. The wait
   doubles up to 2 minutes, until a pulse is confirmed. Retries end with the meal.
 - Each blower is left alone for one pulse timeout at the start, in case a killed run left it busy.
-- A pulse that has been started isn't called back by a low reading or a shutdown. It has 2 s to
-  connect.
+- A pulse that has been started isn't called back by a low reading, a shutdown or the end of its
+  meal or day. It has 2 s to connect, and over https up to 10 s more for the handshake.
 - A poll that fails, takes over 5 s or gives more than 50 mg/L isn't a reading. The pen's last
   reading stands until it's too old.
 - A pen isn't fed while its file in the ledger can't be read or saved. A damaged file is left for

@@ -61,23 +61,58 @@ to finish or drop the pulse within `pulse_timeout_seconds` of its being sent.
 
 ## What's proved and what's tested
 
-Proved:
-- A pulse is only sent after a successful save of a count, for that pen and day, which includes the
-  pulse and is within the ration. Writing the ledger's files, and loading the right count after a
-  restart or at midnight, are only tested.
-- A pulse is of the manager's size, unless a smaller one finishes the meal or the ration.
-- Between that save and the pulse, a check found the pen's oxygen safe, and another found that no
-  shutdown had begun.
-- A reading is safe exactly when it's high enough and fresh enough. A lower reading always takes
-  effect, and only a newer one can raise the level. Fetching, dating and looking up a pen's readings
-  are only tested.
-- A pulse stays in the pen's running count unless it never left or the blower answered 4xx.
+Each rule is proved as far as it says here. The proofs don't show that any pulse is ever sent.
 
-Only tested: that meals are served at all, at the right times and sizes; that a blower serves one pen
-at a time; that pens take turns, and carry on when others are in trouble; and the retries, the
-requests to devices, the farm file and the report.
+**The ration**
+- A pulse is only sent after a successful save of a count which includes it and is within the pen's
+  ration. It's of the manager's size, unless a smaller one finishes the meal or the ration.
+- That count is this pen's, for the meal's day: it was loaded for them, and only this pen's pulses
+  have changed it since. No save goes to another pen or day, or drops feed that counts.
+- A pulse stays counted unless it never left or the blower answered 4xx. Its request is made once.
+- A file that can't be read isn't taken for a day without feed.
+- Only tested: that the ledger's files give back what was saved, even after a power cut, that a
+  damaged one is refused, and that two runs can't share a ledger. So the ration across a restart
+  rests on tests too.
+
+**Oxygen, meal times and shutdown**
+- Between that save and the pulse, checks found the pen's oxygen safe, its meal and its day not yet
+  over, and no shutdown begun. The pulse still has to reach the blower after that (see NOTES.md).
+- A pen is judged by its own probe's readings and its own limits. A reading is safe exactly when
+  it's high enough and fresh enough. A lower one always takes effect once it's noted, and only a
+  newer one can raise the level.
+- The meal that's being served is the one that began last today, while its window is open.
+- Only tested: polling the probes, reading and dating their replies, turning the farm's clock times
+  into moments and dates, and noticing a signal.
+
+**One pen at a time**
+- A pulse goes to the blower that lists its pen, and each listed blower is worked by one task.
+- That task starts no pulse while it's waiting for an answer, which gets the whole pulse timeout. It
+  sleeps for a whole timeout before its first pulse, and after each that's unconfirmed.
+- Only tested: that the sleep takes as long as it was asked to, that only 200 and 204 confirm a
+  pulse, and that a URL can't be listed twice. That a blower keeps to the timeout is taken on trust.
+
+**The report**
+- A pen's total for the run grows by each of its pulses that counts as fed, and by nothing else.
+- Once the blowers' tasks have ended, every pen has a line that begins with its name and that total.
+  The lines are printed, or that's treated as a failure.
+- Only tested: the rest of the line, the lines' order, the exit code, and that a shutdown finishes
+  in time.
+
+**The farm file**
+- Each pen has the ration, pulse size and oxygen limits of its own entry, and meals that add up to
+  that ration. No two pens have one name. The window, poll interval and timeout are the file's.
+- Only tested: parsing the file, its URLs, meal times and time zone, the even split into meals, and
+  that the farm that's run is the one that was read.
+
+Also only tested: that meals are served at all, that pens take turns and carry on when others are in
+trouble, the waits between retries, and the log.
+
+Checked at run time: the ranges of the values in the farm file, the ledger and the probes' replies,
+and that a pulse is only confirmed or taken back if it was counted.
 
 The tests run the whole program against simulated blowers, probes and clocks, with lost calls,
-failing disks and power cuts. test/real_farm.py runs it on 200 pens with real sockets and signals.
+failing disks and power cuts, and compare its reports with what the blowers sent. Some give each pen
+different settings, or the farm another timeout or time zone. test/real_farm.py runs it on 200 pens
+with real sockets and signals.
 
 NOTES.md has the open questions and the smaller rules.

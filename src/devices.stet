@@ -5,7 +5,8 @@ import web
 import ./oxygen { Instant, Level, Reading }
 import ./ration { Portion }
 
-// This is short, since a pen's oxygen was last checked before its pulse began to connect.
+// This is short, since a pen's oxygen was last checked before its pulse began to connect. It
+// doesn't cover a TLS handshake, for which the client allows another 10 s.
 const connect_timeout = 2s
 const probe_timeout = 5s
 const max_probe_reply_bytes = 1 << 16

@@ -42,7 +42,7 @@ pub fn Calendar.serving(self, meals: [Meal], now: Moment) -> Serving? {
       and every meal in meals { not (began < @start(served.date, meal.at) <= now) }
   }
 
-  // A pen is never left without a meal while the window of one is open.
+  // A pen is never left without a meal while the window of one of today's is open.
   claim if result is none {
     every meal in meals { not (0s <= now - @start(@date(now), meal.at) < @meal_window) }
   }
