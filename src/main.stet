@@ -46,8 +46,10 @@ fn log_plan(plan: Farm) {
 }
 
 fn feed_and_report(plan: Farm, records: Ledger) -> u8 {
-  // Unless the exit code says otherwise, every report's line was printed.
-  claim if result == 0 {
+  // Every report's line is printed, unless the write fails, and then the exit code says so.
+  claim if io.write_stdout failed _ {
+    result == 1
+  } else {
     any dispatch.run(_, _) returned reports { io.printed() == report.text(reports) }
   }
 
