@@ -36,6 +36,9 @@ pub type Outcome =
 
 // Asks for one pulse, once, and waits for it to end.
 pub fn send_pulse(blower: web.Site, pen: Str, grams: Portion, timeout: Duration) -> web.SendResult {
+  // The caller's checks are fresh when the pulse goes, since no time is spent on connecting here.
+  claim never uses web.Http.send
+
   // One request goes to this blower, for this pen and amount, with 2 s to connect and no repeat.
   claim web.Client.send.calls.size == 1
   claim before web.Client.send(client, _, request) {
