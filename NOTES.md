@@ -28,8 +28,10 @@
 - After a refused or unconfirmed pulse, or trouble with the ledger, that pen waits 5 s. The wait
   doubles up to 2 minutes, until a pulse is confirmed. Retries end with the meal.
 - Each blower is left alone for one pulse timeout at the start, in case a killed run left it busy.
+- A blower has 2 s to accept a connection, and over https up to 10 s more for the handshake. A pulse
+  starts after that, when the blower is told the pen and amount, and its timeout runs from then.
 - A pulse that has been started isn't called back by a low reading, a shutdown or the end of its
-  meal or day. It has 2 s to connect, and over https up to 10 s more for the handshake.
+  meal or day.
 - A poll that fails, takes over 5 s or gives more than 50 mg/L isn't a reading. The pen's last
   reading stands until it's too old.
 - A pen isn't fed while its file in the ledger can't be read or saved. A damaged file is left for

@@ -51,7 +51,9 @@ demo/farm.json is an example. It's read once, at the start.
 time since it measured.
 
 **A blower** gets a POST of `{"pen": "A1", "grams": 500}`, and answers when the pulse is over. It has
-to finish or drop the pulse within `pulse_timeout_seconds` of its being sent.
+to finish or drop the pulse within `pulse_timeout_seconds` of its being sent. The pen is checked once
+more between the request's headers and its body, so a request may end without one. The blower must
+then do nothing.
 
 | Answer | The pulse is | What follows |
 |-|-|-|
@@ -75,21 +77,22 @@ Each rule is proved as far as it says here. The proofs don't show that any pulse
   rests on tests too.
 
 **Oxygen, meal times and shutdown**
-- Between that save and the pulse, checks found the pen's oxygen safe, its meal and its day not yet
-  over, and no shutdown begun. The pulse still has to reach the blower after that (see NOTES.md).
+- After that save, and after connecting to the blower, checks found the pen's oxygen safe, its meal
+  and its day not yet over, and no shutdown begun. Only then is the blower told the pen and amount.
 - A pen is judged by its own probe's readings and its own limits. A reading is safe exactly when
   it's high enough and fresh enough. A lower one always takes effect once it's noted, and only a
   newer one can raise the level.
 - The meal that's being served is the one that began last today, while its window is open.
 - Only tested: polling the probes, reading and dating their replies, turning the farm's clock times
-  into moments and dates, and noticing a signal.
+  into moments and dates, noticing a signal, and that the pulse follows those checks at once.
 
 **One pen at a time**
 - A pulse goes to the blower that lists its pen, and each listed blower is worked by one task.
-- That task starts no pulse while it's waiting for an answer, which gets the whole pulse timeout. It
-  sleeps for a whole timeout before its first pulse, and after each that's unconfirmed.
-- Only tested: that the sleep takes as long as it was asked to, that only 200 and 204 confirm a
-  pulse, and that a URL can't be listed twice. That a blower keeps to the timeout is taken on trust.
+- That task starts no pulse while it's waiting for an answer. It sleeps for a whole pulse timeout
+  before its first pulse, and after each that's unconfirmed.
+- Only tested: that the wait for an answer and the sleep last that whole timeout, that only 200 and
+  204 confirm a pulse, and that a URL can't be listed twice. That a blower keeps to the timeout is
+  taken on trust.
 
 **The report**
 - A pen's total for the run grows by each of its pulses that counts as fed, and by nothing else.

@@ -13,7 +13,8 @@ class Devices(http.server.BaseHTTPRequestHandler):
         self.answer({"mg_per_l": 5.1 if is_low else 8.4, "age_seconds": 0})
 
     def do_POST(self):
-        self.rfile.read(int(self.headers["content-length"]))
+        if not self.rfile.read(int(self.headers["content-length"])):
+            return  # The pulse was called off.
         time.sleep(1)
         self.answer({})
 

@@ -1,12 +1,12 @@
 // How blowers and probes are reached. README.md has what's expected of them.
 import json { Json }
+import tasks
 import time
 import web
 import ./oxygen { Instant, Level, Reading }
 import ./ration { Portion }
 
-// This is short, since a pen's oxygen was last checked before its pulse began to connect. It
-// doesn't cover a TLS handshake, for which the client allows another 10 s.
+// This doesn't cover a TLS handshake, for which the client allows another 10 s.
 const connect_timeout = 2s
 const probe_timeout = 5s
 const max_probe_reply_bytes = 1 << 16
@@ -34,28 +34,80 @@ pub type Outcome =
   | refused      // No pellets went out, and none will.
   | unconfirmed  // They may have gone out, or may yet.
 
-// Asks for one pulse, once, and waits for it to end.
-pub fn send_pulse(blower: web.Site, pen: Str, grams: Portion, timeout: Duration) -> web.SendResult {
+// A request for a pulse that has all been sent but its body. The blower doesn't know the pen or the
+// amount yet, so dropping the call is sure to send no pellets.
+pub unique type PulseCall {
+  pub readonly blower: web.Site,
+  pub readonly pen: Text,
+  pub readonly grams: Portion,
+  pub readonly timeout: Duration,
+  link: Link,
+}
+
+type Link = open(web.Upload) | failed(web.SendResult)
+
+fn pulse_body(pen: Str, grams: Portion) -> Text { json.encode(PulseRequest { pen, grams }) }
+
+// Does all the waiting that comes before a pulse, so that the pen can be checked afterward.
+pub fn connect(blower: web.Site, pen: Str, grams: Portion, timeout: Duration) -> PulseCall {
+  claim identical(result.blower, blower)
+    and result.pen == pen
+    and result.grams == grams
+    and result.timeout == timeout
+
+  // One request is begun, to this blower, with 2 s to connect and no repeat.
+  claim web.Client.send.calls.size <= 1
+  claim before web.Client.send(client, _, _) {
+    identical(client.site, blower) and client.network?.connect_timeout == 2s
+  }
+
+  claim before web.open_upload(request, _, _, _) {
+    request.method == "POST" and request.status_only and request.timeout == timeout
+  }
+
+  client = web.Client { site: blower, network: web.Network { connect_timeout } }
+  headers: [(Str, Str)] = [("content-type", "application/json")]
+
+  // With `status_only`, the request has a connection of its own, and is never repeated.
+  request = web.Request { method: "POST", headers, timeout, status_only: true }
+  size = pulse_body(pen, grams).size
+  link: Link = {
+    :open(web.open_upload(request, size, forever, head => client.send("/", head)))
+  } catch answer {
+    :failed(answer)
+  }
+
+  PulseCall { blower, pen, grams, timeout, link }
+}
+
+// Asks for the pulse, and waits for it to end. A shutdown waits too, since hanging up wouldn't stop
+// the pellets.
+pub fn send_pulse(take call: PulseCall) -> web.SendResult {
   // The caller's checks are fresh when the pulse goes, since no time is spent on connecting here.
   claim never uses web.Http.send
 
-  // One request goes to this blower, for this pen and amount, with 2 s to connect and no repeat.
-  claim web.Client.send.calls.size == 1
-  claim before web.Client.send(client, _, request) {
-    identical(client.site, blower)
-      and request.body is :json(sent)
-      and sent == json.encode(PulseRequest { pen, grams })
-      and request.status_only
-      and request.timeout == timeout
-      and client.network?.connect_timeout == 2s
+  // The blower is told this pen and amount, once.
+  claim web.Upload.write.calls.size <= 1
+  claim before web.Upload.write(_, body) {
+    body == json.encode(PulseRequest { pen: old call.pen, grams: old call.grams }).bytes
   }
 
-  body = json.encode(PulseRequest { pen, grams })
-  network = web.Network { connect_timeout }
+  // Once it has been told, the result is what came of that.
+  claim web.Upload.write never called
+    or any web.Upload.finish returned answer { identical(result, answer) }
 
-  // With `status_only`, the client never repeats the request by itself.
-  request = web.Request { method: "POST", body: :json(body), timeout, status_only: true }
-  web.Client { site: blower, network }.send("/", request)
+  PulseCall { pen, grams, timeout, link, .. } = take call
+  var held: web.Upload? = match take link {
+    :open(upload) => upload
+    :failed(answer) => return answer
+  }
+
+  // The request's own timeout only limits each wait, so an answer that trickles in needs this one.
+  tasks.uncanceled(timeout, () => {
+    var upload = held.take() else panic("this closure runs once")
+    _ = upload.write(pulse_body(pen, grams))  // If the blower won't take it, its answer says why.
+    upload.finish()
+  })
 }
 
 pub fn outcome(answer: web.SendResult) -> Outcome {

@@ -30,7 +30,7 @@ test "a reply that makes no sense isn't a reading" {
 
 fn outcome_of_status(status: u16) -> Outcome {
   var http = web.FakeHttp { replies: [web.reply(status)] }
-  answer = with Http = edit http { send_pulse(device, "A", 500, 30s) }
+  answer = with Http = edit http { send_pulse(connect(device, "A", 500, 30s)) }
   expect http.sent.size == 1
   outcome(answer)
 }
@@ -44,6 +44,14 @@ test outcome_of_status {
   429 => :refused
   500 => :unconfirmed
   503 => :unconfirmed
+}
+
+test "a pulse is a POST of its pen and amount, in JSON" {
+  var http = web.FakeHttp { replies: [web.reply(200)] }
+  _ = with Http = edit http { send_pulse(connect(device, "A", 500, 30s)) }
+  [sent] = http.sent else panic("there should be one request")
+  expect sent.method == "POST" and sent.header("content-type") == "application/json"
+  expect sent.body == `{"pen":"A","grams":500}`.bytes
 }
 
 test "a pulse with no answer may have gone out, unless it was never sent" {

@@ -86,13 +86,13 @@ fn work_blower(blower: Blower, plan: Farm, records: Ledger) -> List<Feeder> {
   }
 
   // No pulse starts while another is waiting for its answer.
-  claim before devices.send_pulse(_, _, _, _) {
+  claim before devices.send_pulse(_) {
     devices.send_pulse.calls.all(call => call.result is not none)
   }
 
   // A whole timeout is slept before the first pulse, and after each that's unconfirmed.
-  claim before devices.send_pulse(_, _, _, _) { sleep_in_full(plan.pulse_timeout) returned true }
-  claim before devices.send_pulse(_, _, _, _) {
+  claim before devices.send_pulse(_) { sleep_in_full(plan.pulse_timeout) returned true }
+  claim before devices.send_pulse(_) {
     after devices.send_pulse returned answer {
       devices.outcome(answer) is not :unconfirmed or sleep_in_full(plan.pulse_timeout) returned true
     }

@@ -54,9 +54,9 @@ pub type Feeder {
   }
   // The run's total grows by each pulse that counts as fed, and by nothing else.
   claim every method {
-    every devices.send_pulse(_, _, sent, _) returned answer {
-      doubtful = if devices.outcome(answer) is :unconfirmed { sent } else { 0 }
-      @run.fed_grams == old @run.fed_grams + counted(sent, answer)
+    every devices.send_pulse(call) returned answer {
+      doubtful = if devices.outcome(answer) is :unconfirmed { call.grams } else { 0 }
+      @run.fed_grams == old @run.fed_grams + counted(call.grams, answer)
         and @run.unconfirmed_grams == old @run.unconfirmed_grams + doubtful
     }
   }
@@ -173,6 +173,16 @@ spec fn has_more(tally: Tally, earlier: Tally, meal: Meal, grams: Int) -> Bool {
     and tally.fed_at(meal.at) == earlier.fed_at(meal.at) + grams
 }
 
+// Checks found the pen's oxygen safe and no shutdown begun. By a time that was read too, the meal
+// was still being served, on the same day.
+spec fn was_cleared(pen: Pen, serving: Serving, plan: Farm) -> Bool {
+  (last monitor.verdict(pen) returned :safe)
+    and (last is_stopping returned false)
+    and any Clock.now returned now {
+      plan.calendar.serving(pen.meals, now) == serving and plan.calendar.date(now) == serving.date
+    }
+}
+
 // Returns none if no pulse was asked for. Fails, with nothing sent, if the pulse can't be saved.
 fn feed_pulse(
   edit tally: Tally,
@@ -183,46 +193,39 @@ fn feed_pulse(
   records: Ledger,
 ) -> Pulse? {
   // A pulse goes only to this pen, through this blower, which has the farm's whole timeout for it.
-  claim before devices.send_pulse(site, name, _, timeout) {
-    identical(site, blower) and name == pen.name and timeout == plan.pulse_timeout
+  claim before devices.send_pulse(call) {
+    identical(call.blower, blower) and call.pen == pen.name and call.timeout == plan.pulse_timeout
   }
 
   // The ledger first has a tally that counts it and fits the ration.
-  claim before devices.send_pulse(_, _, sent, _) {
+  claim before devices.send_pulse(call) {
     last Ledger.save(_, saved_pen, date, saved) returned _
       and saved_pen == pen.name
       and date == serving.date
-      and has_more(saved, old tally, serving.meal, sent)
+      and has_more(saved, old tally, serving.meal, call.grams)
       and saved.fed_grams <= pen.daily_ration
   }
 
   // It's of the manager's size, unless a smaller one finishes the ration or the meal.
-  claim before devices.send_pulse(_, _, sent, _) {
+  claim before devices.send_pulse(call) {
     ration_left = pen.daily_ration - old tally.fed_grams
     meal_left = serving.meal.grams - (old tally).fed_at(serving.meal.at)
-    sent == min(pen.pulse_grams, min(ration_left, meal_left))
+    call.grams == min(pen.pulse_grams, min(ration_left, meal_left))
   }
 
-  // Checks made since that save found the pen's oxygen safe, and no shutdown begun.
-  claim before devices.send_pulse(_, _, _, _) {
-    after Ledger.save returned _ {
-      (last monitor.verdict(pen) returned :safe) and (last is_stopping returned false)
-    }
+  // It was cleared after that save, and after the blower was reached, since either can take long.
+  claim before devices.send_pulse(_) {
+    after Ledger.save returned _ { was_cleared(pen, serving, plan) }
   }
 
-  // By a time that was read since that save, the meal was still being served, on the same day.
-  claim before devices.send_pulse(_, _, _, _) {
-    after Ledger.save returned _ {
-      any Clock.now returned now {
-        plan.calendar.serving(pen.meals, now) == serving and plan.calendar.date(now) == serving.date
-      }
-    }
+  claim before devices.send_pulse(_) {
+    devices.connect called and after devices.connect returned _ { was_cleared(pen, serving, plan) }
   }
 
   // At most one pulse is sent, and it stays counted unless it was refused.
   claim devices.send_pulse.calls.size <= 1
-  claim every devices.send_pulse(_, _, sent, _) returned answer {
-    has_more(tally, old tally, serving.meal, counted(sent, answer))
+  claim every devices.send_pulse(call) returned answer {
+    has_more(tally, old tally, serving.meal, counted(call.grams, answer))
   }
 
   claim if devices.send_pulse never called { has_more(tally, old tally, serving.meal, 0) }
@@ -232,14 +235,14 @@ fn feed_pulse(
     name == pen.name
       and date == serving.date
       and saved.fed_grams >= old tally.fed_grams
-      and every devices.send_pulse(_, _, sent, _) returned answer {
-        has_more(saved, old tally, serving.meal, counted(sent, answer))
+      and every devices.send_pulse(call) returned answer {
+        has_more(saved, old tally, serving.meal, counted(call.grams, answer))
       }
   }
 
   // The result says what was sent.
-  claim every devices.send_pulse(_, _, sent, _) returned answer {
-    succeeds and result == Pulse { grams: sent, outcome: devices.outcome(answer) }
+  claim every devices.send_pulse(call) returned answer {
+    succeeds and result == Pulse { grams: call.grams, outcome: devices.outcome(answer) }
   }
 
   claim if succeeds and devices.send_pulse never called { result is none }
@@ -254,18 +257,16 @@ fn feed_pulse(
   tasks.uncanceled(forever, () => records.save(pen.name, serving.date, charged))
   tally = charged
 
-  // A low reading, the end of the meal or a signal may have come while the disk was busy.
+  call = devices.connect(blower, pen.name, grams, plan.pulse_timeout)
+
+  // A low reading, the end of the meal or a signal may have come during the save or the connect.
   if not may_start(pen, serving, plan) {
     tally.refund(serving.meal.at, grams)
     save_settled(tally, pen, serving.date, records)
     return none
   }
 
-  // A shutdown waits for the answer, since hanging up wouldn't stop the pellets.
-  answer = tasks.uncanceled(forever, () => {
-    devices.send_pulse(blower, pen.name, grams, plan.pulse_timeout)
-  })
-
+  answer = devices.send_pulse(call)
   outcome = devices.outcome(answer)
   match outcome {
     :confirmed => tally.confirm(grams)

@@ -26,7 +26,10 @@ class Devices(http.server.BaseHTTPRequestHandler):
         self.answer({"mg_per_l": 4.0 if self.path == f"/{LOW_PEN}" else 8.5, "age_seconds": 0})
 
     def do_POST(self):
-        pulse = json.loads(self.rfile.read(int(self.headers["content-length"])))
+        body = self.rfile.read(int(self.headers["content-length"]))
+        if not body:
+            return  # The pulse was called off.
+        pulse = json.loads(body)
         with lock:
             if self.path in busy:
                 overlaps.append(self.path)
