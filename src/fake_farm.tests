@@ -41,7 +41,13 @@ fn Setup.pen(self, name: Str) -> PenSetup {
   @pens.first_where(pen => pen.name == name) else panic("a pen that the farm doesn't have")
 }
 
-pub type Probe = reads(F64) | lags(by: Duration) | frozen(since: Moment) | dead | hangs
+pub type Probe =
+  | reads(F64)
+  | lags(by: Duration)
+  | frozen(since: Moment)
+  | misdates(F64)
+  | dead
+  | hangs
 
 // What a blower does with a pen's pulses. All but `jammed` send the pellets.
 pub type Pipe = clear | slow | jammed | hangs_up | reports_an_error | never_answers
@@ -78,6 +84,7 @@ fn FakeFarm.answer_poll(edit self, pen: Str, now: Moment) -> FakeResponse {
     :reads(level) => (level, 0s)
     :lags(by) => (9.0, by)
     :frozen(since) => (9.0, now - since)
+    :misdates(level) => (level, -10ms)  // Its own clock has just been set back.
     :dead => return FakeResponse { status: 500 }
     :hangs => return FakeResponse { delay_ms: 1h.ms() }
   }

@@ -173,6 +173,23 @@ test "a low reading stops a meal midway, and the rest isn't made up after its wi
   })
 }
 
+test "a low level pauses a pen even if its age makes no sense, and a safe one like it ends no pause" {
+  with_farm(() => {
+    process = start_feeding()
+    wait_until("09:00:45")
+    Peers.probes["A"] = :misdates(2.0)
+    wait_until("09:01:05")
+    Peers.probes["A"] = :misdates(9.0)
+    wait_until("09:03")
+    expect pulses("A") == [] and pulses("B") == whole_meal
+    expect process.stderr().count("can't be negative") == 1
+    Peers.probes.clear()
+    wait_until("09:04")
+    expect pulses("A") == whole_meal
+    stop_feeding(process)
+  })
+}
+
 test "a low reading that arrives while a pulse is being saved still stops it" {
   with_farm(() => {
     process = start_feeding()
