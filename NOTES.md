@@ -34,6 +34,8 @@
   meal or day.
 - A poll that fails, takes over 5 s or gives more than 50 mg/L isn't a reading. The pen's last
   reading stands until it's too old.
+- A level whose age is missing or makes no sense counts as a very old reading. So it can pause a
+  pen, but can't end a pause or keep a reading fresh.
 - A pen isn't fed while its file in the ledger can't be read or saved. A damaged file is left for
   the manager to mend or delete.
 - A crash or a failed save can leave a pulse counted as unconfirmed though it was never sent.

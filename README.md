@@ -80,8 +80,8 @@ Each rule is proved as far as it says here. The proofs don't show that any pulse
 - After that save, and after connecting to the blower, checks found the pen's oxygen safe, its meal
   and its day not yet over, and no shutdown begun. Only then is the blower told the pen and amount.
 - A pen is judged by its own probe's readings and its own limits. A reading is safe exactly when
-  it's high enough and fresh enough. A lower one always takes effect once it's noted, and only a
-  newer one can raise the level.
+  it's high enough and fresh enough. Every reading that a poll finds is noted, a lower one always
+  takes effect, and only a newer one can raise the level.
 - The meal that's being served is the one that began last today, while its window is open.
 - Only tested: polling the probes, reading and dating their replies, turning the farm's clock times
   into moments and dates, noticing a signal, and that the pulse follows those checks at once.

@@ -1,4 +1,5 @@
 // How blowers and probes are reached. README.md has what's expected of them.
+import error
 import json { Json }
 import tasks
 import time
@@ -17,11 +18,24 @@ const max_probe_reply_bytes = 1 << 16
 data ProbeReply is Json { mg_per_l: Level, age_seconds: Age }
 type Age = time.Seconds where it >= 0s, "can't be negative"
 
+data LevelOnly is Json { mg_per_l: Level }
+
+// The reply had a level, but no age that makes sense.
+pub data Undated { reading: Reading, cause: error.Error }
+
+pub Undated is Shown {
+  fn text(self) -> LogLine { "{@cause}" }
+}
+
 pub fn read_probe(probe: web.Site) -> Reading {
   // The age counts back from when the probe was asked, so a slow reply can't make it look fresher.
   asked = Instant.now()
   request = web.Request { timeout: probe_timeout, max_body: max_probe_reply_bytes }
-  reply = web.Client { site: probe }.request("/", request).parse_json<ProbeReply>()
+  response = web.Client { site: probe }.request("/", request)
+  reply = response.parse_json<ProbeReply>() catch cause {
+    fail Undated { reading: Reading.undated(response.parse_json<LevelOnly>().mg_per_l), cause }
+  }
+
   Reading { level: reply.mg_per_l, measured: asked.minus(reply.age_seconds) }
 }
 

@@ -11,6 +11,7 @@ import ./dispatch
 import ./farm { Farm, FarmFile }
 import ./feeder
 import ./ledger { Ledger }
+import ./monitor
 import ./report
 
 // No pulse can get around the claims of `feed_pulse`.
@@ -20,6 +21,9 @@ claim never uses feeder.feed_pulse except [feeder.Feeder.take_turn]
 // Nor can a change to the ledger.
 claim never uses files except [files.read, Ledger.open, Ledger.save]
 claim never uses Ledger.save except [feeder.feed_pulse]
+
+// Readings come from the probes alone.
+claim never uses monitor.Readings.note except [monitor.poll]
 
 // How long a shutdown may take once the last pulse has ended.
 const time_to_finish = 30s

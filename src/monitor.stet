@@ -35,18 +35,10 @@ pub fn verdict(pen: Pen) -> Verdict {
 // Polls one pen's probe until the task is canceled. A poll that fails leaves the last reading to
 // grow stale. Only changes are logged, since a probe may be dead for days.
 pub fn watch(pen: Pen, interval: Duration) {
-  // A pen's readings come from its own probe.
-  claim before Readings.note(name, noted) {
-    name == pen.name
-      and last devices.read_probe(probe) returned reading
-      and identical(probe, pen.probe)
-      and identical(reading, noted)
-  }
-
   var logged: Verdict? = none, was_failing = false
   loop {
     failure: LogLine? = {
-      Readings.note(pen.name, devices.read_probe(pen.probe))
+      poll(pen)
       none
     } catch e {
       "{e}"
@@ -63,4 +55,31 @@ pub fn watch(pen: Pen, interval: Duration) {
     logged = current
     if tasks.sleep(interval) is not :woke { return }
   }
+}
+
+fn poll(pen: Pen) {
+  // A pen's readings come from its own probe.
+  claim before Readings.note(name, noted) { name == pen.name and is_from_probe(pen, noted) }
+
+  // No level that it gives is passed over, even one that can't be dated.
+  claim after devices.read_probe(_) returned reading { Readings.note(pen.name, reading) called }
+  claim after devices.read_probe(_) failed devices.Undated(undated) {
+    Readings.note(pen.name, undated.reading) called
+  }
+
+  reading = devices.read_probe(pen.probe) catch devices.Undated(undated) {
+    Readings.note(pen.name, undated.reading)
+    fail undated
+  }
+
+  Readings.note(pen.name, reading)
+}
+
+spec fn is_from_probe(pen: Pen, noted: Reading) -> Bool {
+  (any devices.read_probe(probe) returned reading {
+    identical(probe, pen.probe) and identical(reading, noted)
+  })
+    or any devices.read_probe(probe) failed devices.Undated(undated) {
+      identical(probe, pen.probe) and identical(undated.reading, noted)
+    }
 }

@@ -15,6 +15,15 @@ pub fn Instant.minus(self, time: Duration) -> Instant {
 pub type Level = F64 where it <= 50.0, "must be at most 50 mg/L"
 
 pub data Reading { level: Level, measured: Instant }
+
+// A reading of unknown age is taken for a very old one, so it can begin a pause but not end one.
+pub fn Reading.undated(level: Level) -> Reading {
+  Reading {
+    level,
+    measured: Instant { wall: Moment.epoch(), steady: MonotonicTime.distant_past() },
+  }
+}
+
 pub data Limits { min_level: Level, max_age: Duration }
 
 pub table Verdict | description: LogLine {
