@@ -20,6 +20,7 @@ table Mistake     | right: Str             | wrong: Str                      | m
   same_pen        | `"B"`                  | `"a"`                           | `"a" is listed twice`
   same_blower     | `"south"`              | `"north"`                       | `"north" is listed twice`
   same_url        | "south.test/pulse"     | "NORTH.test/pulse/"             | "is listed twice"
+  same_url_port   | "south.test/pulse"     | "north.test:80/pulse"           | "is listed twice"
   path_as_name    | `"B"`                  | `"../B"`                        | "ASCII letters"
   url             | "http://probes.test/B" | "probes"                        | `"B" needs an http or https URL`
   same_meal       | "16:00"                | "08:00:00"                      | "different times"
