@@ -41,7 +41,8 @@
 - A crash or a failed save can leave a pulse counted as unconfirmed though it was never sent.
 - The ledger knows a pen by its name and a meal by its time. So a renamed pen starts a new count, and
   a moved meal is served again, as far as the day's ration allows.
-- Pens' names, blowers' names and blowers' URLs can't repeat, whatever their case. Two different
-  URLs are taken for two blowers.
+- Pens' names, blowers' names and blowers' URLs can't repeat, whatever their case. A URL is the
+  same by http or https, with its usual port written out, or with other escapes, spare slashes or
+  order of parameters. Two names or addresses of one machine are taken for two blowers.
 - A signal before the farm file and the ledger have been opened ends the program with no report. So
   does a second Ctrl-C, or a shutdown that takes 30 s longer than the pulse timeout.

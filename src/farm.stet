@@ -4,6 +4,7 @@ import settings
 import system { Setting }
 import time
 import tzdata
+import url
 import web
 import ./oxygen
 import ./ration { Meal, Portion }
@@ -86,7 +87,7 @@ pub fn FarmFile.check(self) -> Farm {
   if pen_names.is_empty() { fail settings.invalid("pens", "there are none") }
   refuse_repeats(pen_names)
   refuse_repeats(@blowers.map(entry => copy entry.name))
-  refuse_repeats(@blowers.map(entry => "{entry.url}"))
+  refuse_repeats(@blowers.map(entry => place_of(entry.url.text())))
   farm
 }
 
@@ -133,11 +134,26 @@ fn PenEntry.check(self) -> Pen {
 }
 
 fn device_site(owner: Name, address: Setting) -> web.Site {
-  url = settings.parse_url(address)
+  base = settings.parse_url(address)
     else fail settings.invalid("blowers", "{owner} needs an http or https URL")
-  web.site(url) catch e {
+  web.site(base) catch e {
     fail settings.invalid("blowers", "{owner} has a bad URL: {e}")
   }
+}
+
+// Where a URL leads, without what can differ between two ways of writing it. That includes http or
+// https, since a device may answer both. One that only the client can parse stays as it was
+// written.
+fn place_of(address: Str) -> Text {
+  parts = url.parse(address) else return address
+  host = parts.normalized_host() else return address
+  usual_port = if parts.normalized_scheme() == "https" { 443 } else { 80 }
+  port = if parts.port is some(number) and number != usual_port { ":{number}" } else { "" }
+  decoded = parts.path.percent_decode() else parts.path
+  path = decoded.split('/').filter(name => not name.is_empty()).join("/")
+  params =
+    url.parse_query(parts.query else "").map(param => "{param.name}={param.value}".lower_ascii())
+  "{host}{port}/{path}?{params.sorted().join("&")}".trim_suffix("?")
 }
 
 // Case is ignored, as it is in host names and on some disks.
