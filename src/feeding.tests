@@ -467,3 +467,16 @@ test "a meal that ends short is logged once, and a whole one isn't" {
     expect log.count("g short") == 2
   })
 }
+
+test "a meal that passes while the blower is busy with another pen is logged too" {
+  Peers.setup.meal_window = 20s
+  Peers.setup.pens[1].meal_times = ["09:01:10", "15:00"]
+  with_farm(Peers.setup, () => {
+    Peers.pipes["A"] = :never_answers
+    process = start_feeding()
+    wait_until("09:03")
+    stop_feeding(process)
+    expect pulses("B") == []
+    expect process.stderr().count(`"B": the meal at 09:01:10 ended 1200 g short`) == 1
+  })
+}
