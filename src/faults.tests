@@ -1,5 +1,6 @@
 // Runs the whole program through a meal under generated faults: kills, power cuts, a failing disk,
 // and calls that are lost or late. The fake farm checks the ration and the blowers at every pulse.
+import time { TimeOfDay }
 import server/scenarios { HostProcess, Peers, power_loss, wait }
 import ./fake_farm {
   FakeFarm, Pipe, farm_time, saved_tally, start_feeding, stop_feeding, wait_until, with_farm,
@@ -154,6 +155,35 @@ test "after any mix of troubles, each pen has had exactly its meal, as the repor
       // A power cut can come between counting a pulse and sending it.
       sent = Peers.pulses(pen.text).sum()
       expect if had_power_cut { sent <= 1200 } else { sent == 1200 }
+    }
+  })
+}
+
+type SecondsPastNine = Int where 1 <= it <= 120
+type MealStarts = Set<SecondsPastNine> where 1 <= it.size <= 3
+type WindowSeconds = Int where 1 <= it <= 40
+
+test "each meal that ends short is logged once, with what it lacks, however busy its blower is" (
+  starts: MealStarts,
+  window: WindowSeconds,
+  pipe: Pipe,
+) {
+  set_time_limit(300s)
+  times = starts.keys().map(start => TimeOfDay.from_ms_since_midnight((9h + 1s * start).ms()))
+  Peers.setup.meal_window = 1s * window
+  Peers.setup.pens[1].meal_times = times.map(at => "{at}")
+  Peers.setup.pens[1].daily_ration = 1200 * times.size
+  with_farm(Peers.setup, () => {
+    Peers.pipes["A"] = pipe
+    process = start_feeding()
+    wait_until("09:04")
+    stop_feeding(process)
+
+    log = process.stderr()
+    for at in times {
+      (line, missed) = ("\"B\": the meal at {at} ended", 1200 - saved_tally("B").fed_at(at))
+      expect log.count(line) == if missed > 0 { 1 } else { 0 }
+      expect missed == 0 or log.contains("{line} {missed} g short")
     }
   })
 }
