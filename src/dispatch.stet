@@ -101,7 +101,8 @@ fn work_blower(blower: Blower, plan: Farm, records: Ledger) -> List<Feeder> {
   // The feeders' totals add up to all that this task has fed.
   claim result.sum(each => each.run.fed_grams) == feeder.fed_so_far()
 
-  var feeders = blower.pens.map(pen => Feeder.new(pen, blower.site))
+  started = Clock.now()
+  var feeders = blower.pens.map(pen => Feeder.new(pen, blower.site, started))
 
   // An earlier run may have been killed in the middle of a pulse.
   if not wait_out_pulse(blower, plan) { return feeders }

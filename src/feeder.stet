@@ -20,7 +20,7 @@ pub type Feeder {
   pub readonly pen: Pen,
   pub readonly blower: web.Site,
   day: Day? = none,
-  serving: Serving? = none,  // as of the pen's last turn
+  last_turn: Moment,
   pub readonly run: RunTotal = RunTotal {},
   next_try: MonotonicTime = MonotonicTime.distant_past(),
   retry_delay: Duration = first_retry_delay,
@@ -79,21 +79,22 @@ pub spec fn fed_so_far() -> Int {
   })
 }
 
-pub fn Feeder.new(take pen: Pen, take blower: web.Site) -> Feeder {
+pub fn Feeder.new(take pen: Pen, take blower: web.Site, now: Moment) -> Feeder {
   // It has fed nothing, and has no tally until it loads one.
   claim result.day is none and result.run.fed_grams == 0 and result.run.unconfirmed_grams == 0
 
-  Feeder { pen, blower }
+  Feeder { pen, blower, last_turn: now }
 }
 
 // Sends the pen one pulse if it's due one and may have it, and returns how that ended.
 pub fn Feeder.take_turn(edit self, plan: Farm, records: Ledger) -> Outcome? {
   claim @run.fed_grams == old @run.fed_grams + fed_so_far()
 
-  current = plan.calendar.serving(@pen.meals, Clock.now())
-  if replace(edit @serving, current) is some(last) and current != last { @end_meal(last, records) }
+  now = Clock.now()
+  @end_meals(plan.calendar.ended(@pen.meals, @last_turn, now), records)
+  @last_turn = now
 
-  serving = try current
+  serving = try plan.calendar.serving(@pen.meals, now)
   if Clock.monotonic() < @next_try or not may_start(@pen, serving, plan) { return none }
   sent = @serve(serving, plan, records) catch e {
     Log.line("{@pen.name}: not fed, since the ledger can't be kept: {e}")
@@ -106,12 +107,15 @@ pub fn Feeder.take_turn(edit self, plan: Farm, records: Ledger) -> Outcome? {
   pulse.outcome
 }
 
-// Tells the manager of feed that the pen has missed for good.
-fn Feeder.end_meal(edit self, ended: Serving, records: Ledger) {
-  tally = @read_tally(ended.date, records) else return
-  missed = ended.meal.grams - tally.fed_at(ended.meal.at)
-  if missed > 0 {
-    Log.line("{@pen.name}: the meal at {ended.meal.at} ended {missed} g short")
+// Tells the manager of feed that the pen has missed for good. A busy blower can keep it from its
+// turn for a whole meal, or several.
+fn Feeder.end_meals(edit self, meals: [Serving], records: Ledger) {
+  for ended in meals {
+    tally = @read_tally(ended.date, records) else continue
+    missed = ended.meal.grams - tally.fed_at(ended.meal.at)
+    if missed > 0 {
+      Log.line("{@pen.name}: the meal at {ended.meal.at} ended {missed} g short")
+    }
   }
 }
 

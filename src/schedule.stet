@@ -56,6 +56,21 @@ pub fn Calendar.serving(self, meals: [Meal], now: Moment) -> Serving? {
   if 0s <= now - @start(date, meal.at) < @meal_window { Serving { date, meal } } else { none }
 }
 
+// The meals that were being served at `since` or have begun after it, and are over by `now`. If the
+// clock has jumped over whole days, theirs are left out.
+pub fn Calendar.ended(self, meals: [Meal], since: Moment, now: Moment) -> List<Serving> {
+  var due = List<Serving>()
+  if @serving(meals, since) is some(earlier) { due.push(earlier) }
+  for date in Set.of([@date(since), @date(now)]) {
+    for meal in meals {
+      if since < @start(date, meal.at) <= now { due.push(Serving { date, meal }) }
+    }
+  }
+
+  current = @serving(meals, now)
+  due.filter(serving => current != serving)
+}
+
 // When the clocks change, a time that's shown twice counts once, and one that's skipped comes late.
 fn Calendar.start(self, date: Date, at: TimeOfDay) -> Moment {
   match @zone.to_moment(zone.LocalTime { date, time: at }) {

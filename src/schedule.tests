@@ -4,11 +4,15 @@ fn meals_at(times: [Str], daily_ration: Portion) -> List<Meal> {
   plan_meals(times.map(text => TimeOfDay.parse(text) else panic("a bad time")), daily_ration)
 }
 
+fn oslo() -> Calendar {
+  Calendar { zone: tzdata.load("Europe/Oslo") else panic("no zone"), meal_window: 1h }
+}
+
+fn moment(text: Str) -> Moment { time.parse(text) else panic("a bad time") }
+
 // Names the meal that's being served in Oslo, where winter time is an hour ahead of UTC.
 fn served(times: [Str], now: Str) -> Text {
-  oslo = Calendar { zone: tzdata.load("Europe/Oslo") else panic("no zone"), meal_window: 1h }
-  serving = oslo.serving(meals_at(times, 900), time.parse(now) else panic("a bad time"))
-    else return "nothing"
+  serving = oslo().serving(meals_at(times, 900), moment(now)) else return "nothing"
   "{serving.date} {serving.meal.at}"
 }
 
@@ -52,4 +56,21 @@ test "a meal whose time is skipped is still served if a later one now comes befo
 
 test "of two meals that a change of the clocks puts together, the later is served" {
   expect served(["02:00", "03:00"], "2027-03-28T03:00:00+02:00") == "2027-03-28 03:00:00"
+}
+
+fn ended(times: [Str], since: Str, now: Str) -> Text {
+  over = oslo().ended(meals_at(times, 900), moment(since), moment(now))
+  over.map(serving => "{serving.date} {serving.meal.at}").join(", ")
+}
+
+test "meals that end unseen are found, across midnight and a change of the clocks too" {
+  expect ended(["08:00"], "2027-03-01T07:59:00+01:00", "2027-03-01T08:59:00+01:00") == ""
+  expect ended(["08:00"], "2027-03-01T09:00:00+01:00", "2027-03-01T10:00:00+01:00") == ""
+  expect ended(
+    ["00:00", "00:01", "23:59"],
+    "2027-03-01T23:58:00+01:00",
+    "2027-03-02T00:01:00+01:00",
+  ) == "2027-03-01 23:59:00, 2027-03-02 00:00:00"
+  expect ended(["02:00", "03:00"], "2027-03-28T01:59:59+01:00", "2027-03-28T03:00:00+02:00")
+    == "2027-03-28 02:00:00"
 }
