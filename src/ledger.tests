@@ -33,6 +33,7 @@ test "a damaged file isn't taken for a day without feed" {
       `{"fed_grams":5`,
       `{"fed_grams":-5,"confirmed_grams":0,"grams_by_meal":{}}`,
       `{"fed_grams":5,"confirmed_grams":6,"grams_by_meal":{}}`,
+      `{"fed_grams":0,"confirmed_grams":0,"grams_by_meal":{"08:00:00":1000}}`,
     ),
   )
   expect ledger.load("A", monday) fails Damaged { .. }
