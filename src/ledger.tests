@@ -49,3 +49,26 @@ test "only one run at a time has a ledger" {
   _first = Ledger.open("ledger")
   expect Ledger.open("ledger") fails io.Error { reason: :busy, .. }
 }
+
+test "a file is believed exactly when its total covers its meals and what was confirmed" (
+  fed: ration.Grams,
+  confirmed: ration.Grams,
+  by_meal: Map<TimeOfDay, ration.Grams>,
+) {
+  ledger = Ledger.open("ledger")
+  io.save(
+    "ledger/2027-03-01.A.json",
+    "\{\"fed_grams\":{fed},\"confirmed_grams\":{confirmed},\"grams_by_meal\":{json.encode(by_meal)}\}",
+  )
+
+  var left = fed, is_covered = confirmed <= fed
+  for _, grams in by_meal {
+    if grams > left { is_covered = false } else { left -= grams }
+  }
+
+  if is_covered {
+    expect ledger.load("A", monday).fed_grams == fed
+  } else {
+    expect ledger.load("A", monday) fails Damaged { .. }
+  }
+}
