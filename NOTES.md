@@ -37,7 +37,7 @@
 - A level whose age is missing or makes no sense counts as a very old reading. So it can pause a
   pen, but can't end a pause or keep a reading fresh.
 - A pen isn't fed while its file in the ledger can't be read or saved. A damaged file is left for
-  the manager to mend or delete.
+  the manager to mend or delete. Its total has to cover its meals and what was confirmed.
 - A crash or a failed save can leave a pulse counted as unconfirmed though it was never sent.
 - The ledger knows a pen by its name and a meal by its time. So a renamed pen starts a new count, and
   a moved meal is served again, as far as the day's ration allows.

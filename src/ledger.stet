@@ -9,10 +9,10 @@ import ./ration { Tally }
 
 pub type Ledger { folder: Path, _lock: io.Lock }
 
-pub type Damaged { file: Text, error: json.Error }
+pub type Damaged { file: Text, reason: LogLine }
 
 pub Damaged is Shown {
-  fn text(self) -> LogLine { "{@file} is damaged: {@error}" }
+  fn text(self) -> LogLine { "{@file} is damaged: {@reason}" }
 }
 
 // Fails with `busy` if another run has the folder. The lock lasts as long as the Ledger.
@@ -29,7 +29,12 @@ pub fn Ledger.load(self, pen: Str, date: Date) -> Tally {
 
   file = file_name(pen, date)
   saved = io.read("{@folder}/{file}") catch io.Error { reason: :missing, .. } { return Tally.new() }
-  json.decode_saved<Tally>(saved) catch error { fail Damaged { file, error } }
+  tally = json.decode_saved<Tally>(saved) catch e { fail Damaged { file, reason: "{e}" } }
+  if not tally.covers_its_meals() {
+    fail Damaged { file, reason: "the meals add up to more than was fed" }
+  }
+
+  tally
 }
 
 // The tally survives a power cut once this has returned.

@@ -26,6 +26,11 @@ pub fn Tally.unconfirmed_grams(self) -> Int { @fed_grams - @confirmed_grams }
 
 pub fn Tally.fed_at(self, meal_time: TimeOfDay) -> Grams { @grams_by_meal.get(meal_time) else 0 }
 
+// The ration goes by the total alone, so that mustn't leave out feed that the meals have.
+pub fn Tally.covers_its_meals(self) -> Bool {
+  @grams_by_meal.values().sum(grams => i128(grams)) <= @fed_grams
+}
+
 // What's still to be sent for this meal. It's less than the meal lacks if the ration would run out
 // first, as it may after the manager has moved a meal or cut the ration.
 pub fn Tally.owed(self, meal: Meal, daily_ration: Portion) -> Grams {

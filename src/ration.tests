@@ -48,6 +48,6 @@ test "however pulses end, the counts match them" (pulses: List<(FewHours, SmallP
   }
 
   expect tally.confirmed_grams == confirmed and tally.unconfirmed_grams() == unconfirmed
-  expect confirmed + unconfirmed <= 25
+  expect confirmed + unconfirmed <= 25 and tally.covers_its_meals()
   expect json.decode_saved<Tally>(json.encode(tally)) == tally
 }
