@@ -18,7 +18,11 @@ import ./report
 claim never uses network except [feeder.feed_pulse, devices.read_probe]
 claim never uses feeder.feed_pulse except [feeder.Feeder.take_turn]
 
-// Nor can a change to the ledger.
+// Nor around those of `dispatch.run`, which keep each blower to one pen at a time.
+claim never uses feeder.Feeder.take_turn except [dispatch.run]
+claim never uses dispatch.run except [feed_and_report]
+
+// No change to the ledger can get around `feed_pulse` either.
 claim never uses files except [files.read, Ledger.open, Ledger.save]
 claim never uses Ledger.save except [feeder.feed_pulse]
 
@@ -56,6 +60,9 @@ fn feed_and_report(plan: Farm, records: Ledger) -> u8 {
   } else {
     any dispatch.run(_, _) returned reports { io.printed() == report.text(reports) }
   }
+
+  // The farm is run once, so no blower has a second task, and no feed is in another report.
+  claim dispatch.run.calls.size == 1
 
   reports = dispatch.run(plan, records)
   text = report.text(reports)
