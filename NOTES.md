@@ -7,6 +7,19 @@
   well as the ration, and isn't repeated. Only a pulse that certainly didn't go out is retried.
 - **What is a day?** Here it's a calendar day in the farm's time zone, and not any 24 hours. The
   machine's date is trusted, so setting it to another day gives the pen that day's ration.
+- **Should a renamed pen keep its count?** The ledger knows a pen by its exact name, so a restart
+  with `A1` changed to `a1` can give it a second ration that day. The alternative is a fixed id for
+  each pen in the farm file.
+- **Should a meal that a change of the clocks squeezes out be made up?** When the clocks skip an
+  hour, meals at 02:00 and 03:00 fall together, and the first is only logged as short. One that's
+  pushed past midnight, as 23:30 is in Greenland, is dropped with no line in the log. The
+  alternative is two meals in a row, or a meal that comes early.
+- **Can a blower be trusted to drop a late pulse?** One that stalls and then works off its old
+  requests can feed a pen that has since been paused. The alternative is a deadline in each request,
+  which needs blowers whose clocks are right.
+- **Must there be a report if the ledger's disk hangs?** A disk that fails is handled, but one that
+  never answers stops all feeding, and a shutdown then gives no report. The alternative is a report
+  of this run's totals alone, made without waiting for the disk.
 
 ## Rules that must always hold
 1. No pen gets more than its daily ration, whatever is retried, and even across a crash or a restart.
@@ -22,8 +35,7 @@
   during a meal serves what's left of it.
 - A pulse belongs to the day on which it's started.
 - When the clocks change, a meal time that's shown twice is served once, and one that's skipped is
-  served as much later as the clocks jumped. If another meal is due at that very moment, only that
-  one is served.
+  served as much later as the clocks jumped, unless that's at another meal's time or on the next day.
 - A blower's pens get one pulse each in turn, in the farm file's order.
 - After a refused or unconfirmed pulse, or trouble with the ledger, that pen waits 5 s. The wait
   doubles up to 2 minutes, until a pulse is confirmed. Retries end with the meal.
@@ -39,8 +51,9 @@
 - A pen isn't fed while its file in the ledger can't be read or saved. A damaged file is left for
   the manager to mend or delete. Its total has to cover its meals and what was confirmed.
 - A crash or a failed save can leave a pulse counted as unconfirmed though it was never sent.
-- The ledger knows a pen by its name and a meal by its time. So a renamed pen starts a new count, and
-  a moved meal is served again, as far as the day's ration allows.
+- The ledger knows a meal by its time, so a moved meal is served again, as far as the day's ration
+  allows.
+- A meal that ends short during a run is logged at its pen's next turn.
 - Pens' names, blowers' names and blowers' URLs can't repeat, whatever their case. A URL is the
   same by http or https, with its usual port written out, or with other escapes, spare slashes or
   order of parameters. Two names or addresses of one machine are taken for two blowers.

@@ -24,6 +24,10 @@ with a bad option or farm file (2), or a ledger that's in use or can't be opened
 The ledger is a folder with a small file for each pen and day. **Always use the same one,** since
 it's how a restart knows what has been fed. Files of past days may be deleted.
 
+Keep the ledger on a local disk, and don't send the log to a pipe that nobody reads, since a wait for
+either holds up every pen. The hard limit on open files should be well above the number of pens and
+blowers, or probes that hang can use them all up.
+
 ## The farm file
 
 demo/farm.json is an example. It's read once, at the start.
@@ -115,7 +119,7 @@ and that a pulse is only confirmed or taken back if it was counted.
 
 The tests run the whole program against simulated blowers, probes and clocks, with lost calls,
 failing disks and power cuts, and compare its reports with what the blowers sent. Some give each pen
-different settings, or the farm another timeout or time zone. test/real_farm.py runs it on 200 pens
-with real sockets and signals.
+different settings, or the farm another timeout, another time zone or slow handshakes.
+test/real_farm.py runs it on 200 pens with real sockets and signals.
 
 NOTES.md has the open questions and the smaller rules.
