@@ -1,25 +1,7 @@
 # Notes
 
 ## Open questions about the spec
-- **How large is a meal?** The manager gives meal times and a daily ration, but no meal size. Here
-  the ration is split evenly among the pen's meals, and what a meal misses isn't made up later.
-- **Is an unconfirmed pulse sent again?** It "counts as fed", so here it counts toward its meal as
-  well as the ration, and isn't repeated. Only a pulse that certainly didn't go out is retried.
-- **What is a day?** Here it's a calendar day in the farm's time zone, and not any 24 hours. The
-  machine's date is trusted, so setting it to another day gives the pen that day's ration.
-- **Should a renamed pen keep its count?** The ledger knows a pen by its exact name, so a restart
-  with `A1` changed to `a1` can give it a second ration that day. The alternative is a fixed id for
-  each pen in the farm file.
-- **Should a meal that a change of the clocks squeezes out be made up?** When the clocks skip an
-  hour, meals at 02:00 and 03:00 fall together, and the first is only logged as short. One that's
-  pushed past midnight, as 23:30 is in Greenland, is dropped with no line in the log. The
-  alternative is two meals in a row, or a meal that comes early.
-- **Can a blower be trusted to drop a late pulse?** One that stalls and then works off its old
-  requests can feed a pen that has since been paused. The alternative is a deadline in each request,
-  which needs blowers whose clocks are right.
-- **Must there be a report if the ledger's disk hangs?** A disk that fails is handled, but one that
-  never answers stops all feeding, and a shutdown then gives no report. The alternative is a report
-  of this run's totals alone, made without waiting for the disk.
+None.
 
 ## Rules that must always hold
 1. No pen gets more than its daily ration, whatever is retried, and even across a crash or a restart.
@@ -31,17 +13,23 @@
 7. A pen is fed by its own settings, through its own blower, and no pulse starts outside its meal.
 
 ## Other rules
+- The ration is split evenly among the meals, and missed feed isn't made up.
+- An unconfirmed pulse counts toward its meal, and isn't repeated.
+- A day is a calendar day in the farm's zone, by the machine's clock.
 - A meal ends when its window closes, the pen's next meal begins or the day ends. A run that starts
   during a meal serves what's left of it.
 - A pulse belongs to the day on which it's started.
 - When the clocks change, a meal time that's shown twice is served once, and one that's skipped is
   served as much later as the clocks jumped, unless that's at another meal's time or on the next day.
+- When a change of the clocks puts two meals together, the later one is served, and the other is
+  logged as short.
 - A blower's pens get one pulse each in turn, in the farm file's order.
 - After a refused or unconfirmed pulse, or trouble with the ledger, that pen waits 5 s. The wait
   doubles up to 2 minutes, until a pulse is confirmed. Retries end with the meal.
 - Each blower is left alone for one pulse timeout at the start, in case a killed run left it busy.
 - A blower has 2 s to accept a connection, and over https up to 10 s more for the handshake. A pulse
   starts after that, when the blower is told the pen and amount, and its timeout runs from then.
+- Requests carry no deadline, and a blower is trusted to drop a late pulse.
 - A pulse that has been started isn't called back by a low reading, a shutdown or the end of its
   meal or day.
 - A poll that fails, takes over 5 s or gives more than 50 mg/L isn't a reading. The pen's last
@@ -57,5 +45,6 @@
 - Pens' names, blowers' names and blowers' URLs can't repeat, whatever their case. A URL is the
   same by http or https, with its usual port written out, or with other escapes, spare slashes or
   order of parameters. Two names or addresses of one machine are taken for two blowers.
+- No report is promised while the ledger's disk hangs.
 - A signal before the farm file and the ledger have been opened ends the program with no report. So
   does a second Ctrl-C, or a shutdown that takes 30 s longer than the pulse timeout.

@@ -28,6 +28,17 @@ Keep the ledger on a local disk, and don't send the log to a pipe that nobody re
 either holds up every pen. The hard limit on open files should be well above the number of pens and
 blowers, or probes that hang can use them all up.
 
+## Limits to know of
+
+- **A renamed pen starts a new count,** and so can get a second ration that day. Rename it between
+  one day's last meal and the next day's first.
+- **A wrong date on the machine brings that day's ration,** even if the pen has had today's.
+- **A blower that acts late can feed a paused pen.** Requests carry no deadline, so a blower that has
+  stalled must drop its old ones.
+- **A hung disk means no report.** If the ledger's disk never answers, all feeding stops too.
+- **Two host names for one blower are taken for two blowers,** so it could be asked to serve two pens
+  at once. List each blower once, with all of its pens.
+
 ## The farm file
 
 demo/farm.json is an example. It's read once, at the start.
@@ -122,4 +133,4 @@ failing disks and power cuts, and compare its reports with what the blowers sent
 different settings, or the farm another timeout, another time zone or slow handshakes.
 test/real_farm.py runs it on 200 pens with real sockets and signals.
 
-NOTES.md has the open questions and the smaller rules.
+NOTES.md has the smaller rules.
