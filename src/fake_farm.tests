@@ -5,8 +5,8 @@
 // pulses of 500 g.
 import json
 import server/scenarios {
-  FakeResponse, HostProcess, PeerRequest, Peers, checkpoint, peer_address, read_file, start_command,
-  wait,
+  FakeResponse, HostProcess, PeerRequest, Peers, checkpoint, move_clock, peer_address, read_file,
+  start_command, wait,
 }
 import time
 import tzdata
@@ -119,9 +119,11 @@ fn FakeFarm.answer_pulse(edit self, request: PeerRequest) -> FakeResponse {
 
   local = tzdata.load(@setup.time_zone) else panic("no such zone")
   date = local.to_local(request.at).date
-  today = @blown.filter(pulse => pulse.pen == pen and local.to_local(pulse.at).date == date)
+  today = @blown.filter(pulse => {
+    pulse.pen.equals_no_case_ascii(pen) and local.to_local(pulse.at).date == date
+  })
 
-  // No pen gets more than its ration.
+  // No pen gets more than its ration, however its name is capitalized.
   expect today.sum(pulse => pulse.grams) <= wanted.daily_ration
   match pipe {
     :hangs_up => FakeResponse { status: 0 }
@@ -182,6 +184,11 @@ pub fn stop_feeding(process: HostProcess) {
 }
 
 pub fn farm_time() -> Moment { Moment.from_ms(checkpoint().at) }
+
+// Sets the machine's clock to a time such as "2027-01-06T09:00:00Z".
+pub fn set_clock(to: Str) {
+  move_clock((time.parse(to) else panic("a bad time")) - farm_time())
+}
 
 // How long it is until the clock next shows this time, such as "09:05".
 pub fn time_until(clock_time: Str) -> Duration {
