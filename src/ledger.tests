@@ -72,3 +72,67 @@ test "a file is believed exactly when its total covers its meals and what was co
     expect ledger.load("A", monday) fails Damaged { .. }
   }
 }
+
+table Spelling | name: Str {
+  upper        | "AB"
+  lower        | "ab"
+  mixed        | "Ab"
+  other_pen    | "AB-2"
+}
+
+type Ending = confirmed | unconfirmed | refused
+type FewHours = Int where 8 <= it <= 9
+type SmallPortion = Int where 1 <= it <= 9
+type Pulses = List<(FewHours, SmallPortion, Ending)> where it.size <= 3
+type Runs = List<(Spelling, Pulses)> where it.size <= 4
+
+// Counts the pulses as a feeder does, and calls `save` wherever that would.
+fn Tally.count(edit self, pulses: Pulses, save: fn(Tally)) {
+  for (hour, size, ending) in pulses {
+    meal = Meal { at: TimeOfDay.from_ms_since_midnight((1h * hour).ms()), grams: 900 }
+    grams = @charge(meal, size, 900) else panic("the ration is ample")
+    save(self)
+    if ending is :confirmed { @confirm(grams) }
+    if ending is :refused { @refund(meal.at, grams) }
+    save(self)
+  }
+}
+
+test "however runs have spelled a pen, its count has each of their pulses once" (
+  old_files: Map<Spelling, Pulses>,
+  runs: Runs,
+  ignores_case: Bool,
+) {
+  Fs.ignores_case = ignores_case
+  io.make_folders("ledger")
+
+  // Each pen's pulses, counted in one tally that's never saved.
+  var wanted = Map<Text, Tally>()
+
+  // Earlier versions kept a count for each spelling, unless the disk took them for one file.
+  for spelling, pulses in old_files {
+    file: Path = "ledger/2027-03-01.{spelling.name}.json"
+    if io.exists(file) { continue }
+    var tally = Tally.new()
+    tally.count(pulses, counted => io.save(file, json.encode(counted)))
+    wanted.get_or_insert(spelling.name.lower_ascii(), Tally.new()).count(pulses, _ => {})
+  }
+
+  for (spelling, pulses) in runs {
+    ledger = Ledger.open("ledger")
+    var tally = ledger.load(spelling.name, monday)
+    tally.count(pulses, counted => {
+      ledger.save(spelling.name, monday, counted)
+      expect ledger.load(spelling.name, monday) == counted
+    })
+
+    wanted.get_or_insert(spelling.name.lower_ascii(), Tally.new()).count(pulses, _ => {})
+  }
+
+  ledger = Ledger.open("ledger")
+  for spelling in Spelling.all {
+    expect ledger.load(spelling.name, monday)
+      == wanted.get_or_insert(spelling.name.lower_ascii(), Tally.new())
+    expect ledger.load(spelling.name, tuesday) == Tally.new()
+  }
+}

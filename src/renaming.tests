@@ -1,7 +1,9 @@
 // Scenes in which a pen's name changes between runs. It's 2027-01-06, and each pen has 500 g a day,
 // in one meal that lasts all day. The fake farm fails any scene in which a pen gets more.
-import server/scenarios { HostProcess, Peers, read_file, wait, write_file }
-import ./fake_farm { FakeFarm, PenSetup, Setup, set_clock, start_feeding, with_farm }
+import server/scenarios { HostProcess, Peers, power_loss, read_file, wait, write_file }
+import ./fake_farm {
+  FakeFarm, PenSetup, Pipe, Setup, set_clock, start_feeding, stop_feeding, with_farm,
+}
 
 with scenarios, Peers = FakeFarm {}
 
@@ -87,5 +89,39 @@ test "any other new name is a new pen, even with the same probe and blower" {
     Peers.setup = farm_of(["A1", "B7"])
     renamed = farm_of(["A1"]).farm_file().replace(`"A1"`, `"B7"`)
     expect run_file(renamed).stdout() == "B7: 500 g in this run, 500 g of 500 g on 2027-01-06\n"
+  })
+}
+
+data Run {
+  has_capital_a: Bool,
+  has_capital_b: Bool,
+  seconds: RunSeconds,
+  pipe: Pipe,
+  loses_power: Bool,
+}
+
+type RunSeconds = Int where 30 <= it <= 50  // The first pulse comes after 30 s.
+type Runs = List<Run> where it.size <= 4
+
+test "however its name is capitalized from run to run, a pen gets one ration" (runs: Runs) {
+  set_time_limit(300s)
+  on_january_6(() => {
+    for run in runs {
+      name =
+        "{if run.has_capital_a { "A" } else { "a" }}{if run.has_capital_b { "B" } else { "b" }}"
+      Peers.setup = farm_of([name])
+      Peers.pipes[name] = run.pipe
+      write_file("farm.json", Peers.setup.farm_file())
+      process = start_feeding()
+      wait(1s * run.seconds)
+      if run.loses_power { power_loss() } else { stop_feeding(process) }
+    }
+
+    Peers.pipes.clear()
+    expect run_pens(["aB"]).stdout().contains(" in this run, 500 g of 500 g")
+
+    // A power cut can come between counting a pulse and sending it.
+    sent = Peers.blown.sum(pulse => pulse.grams)
+    expect 500 - 100 * runs.count(run => run.loses_power) <= sent <= 500
   })
 }
