@@ -4,7 +4,8 @@
 None.
 
 ## Rules that must always hold
-1. No pen gets more than its daily ration, whatever is retried, and even across a crash or a restart.
+1. No pen gets more than its daily ration, whatever is retried, and even across a crash or a restart,
+   and however its name is capitalized from one run to the next.
 2. No pulse is sent to a pen whose latest oxygen reading is low, too old or missing.
 3. A pulse that may have gone out counts as fed.
 4. A blower is never asked to serve two pens at once.
@@ -36,8 +37,13 @@ None.
   reading stands until it's too old.
 - A level whose age is missing or makes no sense counts as a very old reading. So it can pause a
   pen, but can't end a pause or keep a reading fresh.
-- A pen isn't fed while its file in the ledger can't be read or saved. A damaged file is left for
-  the manager to mend or delete. Its total has to cover its meals and what was confirmed.
+- Names that differ only in case are one pen, with one count for each day. The log and the report
+  spell the name as the farm file now does. Any other new name is a new pen with a full ration.
+- Where the ledger has a pen's day under several spellings, their feed is added up, meal by meal, and
+  counted once. A file that's put there under another spelling during a run counts from the next.
+- A pen isn't fed while any of its files for the day can't be read, or its own can't be saved. A
+  damaged file is left for the manager to mend or delete. Its total has to cover its meals and what
+  was confirmed. Files whose sum is too large to count are taken as damaged.
 - A crash or a failed save can leave a pulse counted as unconfirmed though it was never sent.
 - The ledger knows a meal by its time, so a moved meal is served again, as far as the day's ration
   allows.

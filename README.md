@@ -22,7 +22,9 @@ unconfirmed)`. The exit code is then 0, or 1 if the report is lost or incomplete
 with a bad option or farm file (2), or a ledger that's in use or can't be opened (1).
 
 The ledger is a folder with a small file for each pen and day. **Always use the same one,** since
-it's how a restart knows what has been fed. Files of past days may be deleted.
+it's how a restart knows what has been fed. Names that differ only in case, as `A1` and `a1` do, are
+one pen. Its count is the sum of the day's files under all of them, so keep each of today's files.
+Those of past days may be deleted, which makes a start quicker.
 
 Keep the ledger on a local disk, and don't send the log to a pipe that nobody reads, since a wait for
 either holds up every pen. The hard limit on open files should be well above the number of pens and
@@ -30,8 +32,8 @@ blowers, or probes that hang can use them all up.
 
 ## Limits to know of
 
-- **A renamed pen starts a new count,** and so can get a second ration that day. Rename it between
-  one day's last meal and the next day's first.
+- **A renamed pen starts a new count,** and so can get a second ration that day, unless only the case
+  of its name has changed. Rename it between one day's last meal and the next day's first.
 - **A wrong date on the machine brings that day's ration,** even if the pen has had today's.
 - **A blower that acts late can feed a paused pen.** Requests carry no deadline, so a blower that has
   stalled must drop its old ones.
@@ -87,9 +89,11 @@ Each rule is proved as far as it says here. The proofs don't show that any pulse
   have changed it since. No save goes to another pen or day, or drops feed that counts.
 - A pulse stays counted unless it never left or the blower answered 4xx. Its request is made once.
 - A file that can't be read isn't taken for a day without feed.
-- Only tested: that the ledger's files give back what was saved, even after a power cut, that a
-  damaged one is refused, and that two runs can't share a ledger. So the ration across a restart
-  rests on tests too.
+- A count that's loaded is the sum of the files that were read for it. What a save writes, with the
+  files that it read under other spellings, adds up to the count that it was given.
+- Only tested: finding each spelling's file exactly once, that the files give back what was saved,
+  even after a power cut, that a damaged one is refused, and that two runs can't share a ledger. So
+  the ration across a restart or a change of case rests on tests too.
 
 **Oxygen, meal times and shutdown**
 - After that save, and after connecting to the blower, checks found the pen's oxygen safe, its meal

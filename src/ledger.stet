@@ -2,12 +2,23 @@
 //
 // There's a file for each pen and day, and only the task of the pen's blower writes it. Earlier
 // days stay, so a clock that's set back over midnight finds that day's feed still counted.
+//
+// Names that differ only in case are one pen, so its tally is the sum of the day's files under
+// every spelling. A run writes only the file of its own spelling, with what the others lack. So a
+// save is still one atomic write, and no crash can leave feed in two files or in none.
 import io
 import json
 import time { Date }
 import ./ration { Tally }
 
-pub type Ledger { folder: Path, _lock: io.Lock }
+pub type Ledger {
+  folder: Path,
+  _lock: io.Lock,
+
+  // The files that earlier runs left, by their names in lower case. There may be years of them, so
+  // they're only listed once. That's enough, since a run spells each pen in one way.
+  earlier_files: Map<Text, List<Text>>,
+}
 
 pub type Damaged { file: Text, reason: LogLine }
 
@@ -18,16 +29,69 @@ pub Damaged is Shown {
 // Fails with `busy` if another run has the folder. The lock lasts as long as the Ledger.
 pub fn Ledger.open(folder: Path) -> Ledger {
   io.make_folders(folder)
-  Ledger { folder, _lock: io.lock("{folder}/", 0s) }
+  lock = io.lock("{folder}/", 0s)
+  earlier_files = io.list_names(folder).group_by(file => file.lower_ascii())
+  Ledger { folder, _lock: lock, earlier_files }
+}
+
+pub fn Ledger.load(self, pen: Str, date: Date) -> Tally {
+  // It has all the feed of the files that it read, and no file that it couldn't read is left out.
+  claim if succeeds {
+    Ledger.read_file(file: file_name(pen, date)) returned _
+      and Ledger.read_file never failed
+      and result.fed_grams == fed_in_files_read()
+  }
+
+  file = file_name(pen, date)
+  @read_other_spellings(file).plus(@read_file(file)) else fail too_much(file)
+}
+
+// The tally survives a power cut once this has returned.
+pub fn Ledger.save(self, pen: Str, date: Date, tally: Tally) {
+  // What's written and what was read under the other spellings add up to the tally.
+  claim if succeeds { Ledger.write_file returned _ }
+  claim before Ledger.write_file(_, name, own) {
+    name == file_name(pen, date)
+      and Ledger.read_file never failed
+      and own.fed_grams + fed_in_files_read() == tally.fed_grams
+  }
+
+  file = file_name(pen, date)
+  own = tally.minus(@read_other_spellings(file))
+    else fail Damaged { file, reason: "a file under another spelling has changed during this run" }
+  @write_file(file, own)
+}
+
+spec fn fed_in_files_read() -> Int {
+  Ledger.read_file.calls.sum(call => if call.result is some(tally) { tally.fed_grams } else { 0 })
+}
+
+// Adds up the other files of this one's pen and day.
+fn Ledger.read_other_spellings(self, file: Str) -> Tally {
+  claim if succeeds {
+    Ledger.read_file never failed and result.fed_grams == fed_in_files_read()
+  }
+
+  var total = Tally.new()
+  for other in @earlier_files.get(file.lower_ascii()) else [] {
+    // On a disk that ignores case, another spelling is this very file.
+    if other == file or io.is_same_file("{@folder}/{other}", "{@folder}/{file}") { continue }
+    total = total.plus(@read_file(other)) else fail too_much(other)
+  }
+
+  total
+}
+
+fn too_much(file: Str) -> Damaged {
+  Damaged { file, reason: "with the other spellings, it has more feed than can be counted" }
 }
 
 // Only a missing file means that nothing was fed.
-pub fn Ledger.load(self, pen: Str, date: Date) -> Tally {
+fn Ledger.read_file(self, file: Str) -> Tally {
   claim if succeeds {
     io.read returned _ or io.read failed io.Error { reason: :missing, .. }
   }
 
-  file = file_name(pen, date)
   saved = io.read("{@folder}/{file}") catch io.Error { reason: :missing, .. } { return Tally.new() }
   tally = json.decode_saved<Tally>(saved) catch e { fail Damaged { file, reason: "{e}" } }
   if not tally.covers_its_meals() {
@@ -37,9 +101,8 @@ pub fn Ledger.load(self, pen: Str, date: Date) -> Tally {
   tally
 }
 
-// The tally survives a power cut once this has returned.
-pub fn Ledger.save(self, pen: Str, date: Date, tally: Tally) {
-  io.save("{@folder}/{file_name(pen, date)}", json.encode(tally) + "\n")
+fn Ledger.write_file(self, file: Str, tally: Tally) {
+  io.save("{@folder}/{file}", json.encode(tally) + "\n")
 }
 
 fn file_name(pen: Str, date: Date) -> Text { "{date}.{pen}.json" }

@@ -73,6 +73,38 @@ test "a file is believed exactly when its total covers its meals and what was co
   }
 }
 
+fn write_old_file(pen: Str, grams: Int) {
+  io.make_folders("ledger")
+  io.save(
+    "ledger/2027-03-01.{pen}.json",
+    "\{\"fed_grams\":{grams},\"confirmed_grams\":0,\"grams_by_meal\":\{\}\}",
+  )
+}
+
+test "spellings that add up to more than can be counted are damaged" {
+  write_old_file("AB", Int.max_value())
+  write_old_file("ab", 1)
+  expect Ledger.open("ledger").load(each("AB", "ab", "Ab"), monday) fails Damaged { .. }
+}
+
+test "a damaged file under another spelling can be mended or deleted during a run" {
+  write_old_file("A", -1)
+  ledger = Ledger.open("ledger")
+  expect ledger.load("a", monday) fails Damaged { file: "2027-03-01.A.json", .. }
+  io.remove("ledger/2027-03-01.A.json")
+  expect ledger.load("a", monday) == Tally.new()
+  write_old_file(each("A", "a"), 300)
+  expect ledger.load("a", monday).fed_grams == 300
+}
+
+test "nothing is saved if another spelling's file has been damaged, or has outgrown the tally" {
+  write_old_file("A", 0)
+  ledger = Ledger.open("ledger")
+  write_old_file("A", each(-1, 100, 501))
+  expect ledger.save("a", monday, one_pulse()) fails Damaged { .. }
+  expect not io.exists("ledger/2027-03-01.a.json")
+}
+
 table Spelling | name: Str {
   upper        | "AB"
   lower        | "ab"

@@ -31,6 +31,38 @@ pub fn Tally.covers_its_meals(self) -> Bool {
   @grams_by_meal.values().sum(grams => i128(grams)) <= @fed_grams
 }
 
+// Adds two counts of one day, meal by meal. Returns none if a sum doesn't fit.
+pub fn Tally.plus(self, other: Tally) -> Tally? {
+  claim if result is some(sum) { is_sum(sum, self, other) }
+
+  var by_meal = copy @grams_by_meal
+  for at, grams in other.grams_by_meal { by_meal[at] = try @fed_at(at).checked_add(grams) }
+  Tally {
+    fed_grams: try @fed_grams.checked_add(other.fed_grams),
+    confirmed_grams: @confirmed_grams + other.confirmed_grams,
+    grams_by_meal: by_meal,
+  }
+}
+
+// What this count has beyond `part`. Returns none if it doesn't include all of that.
+pub fn Tally.minus(self, part: Tally) -> Tally? {
+  claim if result is some(rest) { is_sum(self, rest, part) }
+
+  var by_meal = copy @grams_by_meal
+  for at, grams in part.grams_by_meal { by_meal[at] = try Grams.of(@fed_at(at) - grams) }
+  fed_grams = try Grams.of(@fed_grams - part.fed_grams)
+  confirmed_grams = try Grams.of(@confirmed_grams - part.confirmed_grams)
+  if confirmed_grams > fed_grams { return none }
+  rest = Tally { fed_grams, confirmed_grams, grams_by_meal: by_meal }
+  if rest.covers_its_meals() { rest } else { none }
+}
+
+spec fn is_sum(sum: Tally, one: Tally, other: Tally) -> Bool {
+  sum.fed_grams == one.fed_grams + other.fed_grams
+    and sum.confirmed_grams == one.confirmed_grams + other.confirmed_grams
+    and every at: TimeOfDay { sum.fed_at(at) == one.fed_at(at) + other.fed_at(at) }
+}
+
 // What's still to be sent for this meal. It's less than the meal lacks if the ration would run out
 // first, as it may after the manager has moved a meal or cut the ration.
 pub fn Tally.owed(self, meal: Meal, daily_ration: Portion) -> Grams {
