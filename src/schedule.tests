@@ -74,3 +74,52 @@ test "meals that end unseen are found, across midnight and a change of the clock
   expect ended(["02:00", "03:00"], "2027-03-28T01:59:59+01:00", "2027-03-28T03:00:00+02:00")
     == "2027-03-28 02:00:00"
 }
+
+// Days on which the clocks change: in the night, at either side of midnight, and by odd amounts.
+table Change     | zone: Str             | month: time.Month | day: Int {
+  oslo_forward   | "Europe/Oslo"         | 3                 | 28
+  oslo_back      | "Europe/Oslo"         | 10                | 31
+  nuuk_forward   | "America/Nuuk"        | 3                 | 27
+  nuuk_back      | "America/Nuuk"        | 10                | 30
+  havana_forward | "America/Havana"      | 3                 | 14
+  havana_back    | "America/Havana"      | 11                | 7
+  half_an_hour   | "Australia/Lord_Howe" | 10                | 3
+  two_hours      | "Antarctica/Troll"    | 3                 | 28
+}
+
+type Quarter = Int where 0 <= it < 96
+type Quarters = Set<Quarter> where 1 <= it.size <= 4
+type Minutes = Int where 5 <= it <= 1200
+type Gaps = List<Minutes> where 1 <= it.size <= 4
+
+test "however the clocks change, each meal is found to have ended once, and by the end of its day" (
+  quarters: Quarters,
+  window: Minutes,
+  gaps: Gaps,
+) {
+  change = each(Change.all)
+  calendar = Calendar {
+    zone: tzdata.load(change.zone) else panic("no zone"),
+    meal_window: 1m * window,
+  }
+
+  meals =
+    plan_meals(quarters.keys().map(n => TimeOfDay.from_ms_since_midnight((15m * n).ms())), 900)
+  date = Date { year: 2027, month: change.month, day: change.day }
+
+  // The pen has turns from the evening before until well into the next day.
+  var now = calendar.zone.start_of_day(date) - 1h, found = List<Serving>(), turns = 0
+  while now < calendar.zone.start_of_day(date) + 30h {
+    since = now
+    now += 1m * gaps[turns % gaps.size]
+    turns += 1
+    found.append(calendar.ended(meals, since, now))
+    for meal in meals {
+      serving = Serving { date, meal }
+      is_day_over = calendar.date(now) > date
+      has_begun = calendar.start(date, meal.at) <= now
+      is_over = is_day_over or (has_begun and calendar.serving(meals, now) != serving)
+      expect found.count(ended => ended == serving) == if is_over { 1 } else { 0 }
+    }
+  }
+}
