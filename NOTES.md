@@ -12,6 +12,7 @@ None.
 5. A paused pen, a dead probe or a broken blower doesn't stop the other pens' meals.
 6. Once it's told to stop, it starts no pulse, and its report leaves out no feed that went out.
 7. A pen is fed by its own settings, through its own blower, and no pulse starts outside its meal.
+8. A meal that's lost when the clocks change is logged once, like any other short meal.
 
 ## Other rules
 - The ration is split evenly among the meals, and missed feed isn't made up.
@@ -24,6 +25,8 @@ None.
   served as much later as the clocks jumped, unless that's at another meal's time or on the next day.
 - When a change of the clocks puts two meals together, the later one is served, and the other is
   logged as short.
+- A meal that the clocks push past midnight isn't served on either day. It ends with its day, and is
+  then logged as short.
 - A blower's pens get one pulse each in turn, in the farm file's order.
 - After a refused or unconfirmed pulse, or trouble with the ledger, that pen waits 5 s. The wait
   doubles up to 2 minutes, until a pulse is confirmed. Retries end with the meal.

@@ -56,14 +56,17 @@ pub fn Calendar.serving(self, meals: [Meal], now: Moment) -> Serving? {
   if 0s <= now - @start(date, meal.at) < @meal_window { Serving { date, meal } } else { none }
 }
 
-// The meals that were being served at `since` or have begun after it, and are over by `now`. If the
+// The meals that were being served at `since` or were still to come, and are over by `now`. If the
 // clock has jumped over whole days, theirs are left out.
 pub fn Calendar.ended(self, meals: [Meal], since: Moment, now: Moment) -> List<Serving> {
   var due = List<Serving>()
   if @serving(meals, since) is some(earlier) { due.push(earlier) }
-  for date in Set.of([@date(since), @date(now)]) {
+  today = @date(now)
+  for date in Set.of([@date(since), today]) {
     for meal in meals {
-      if since < @start(date, meal.at) <= now { due.push(Serving { date, meal }) }
+      // A meal that the clocks push past midnight never begins, but it ends with its day.
+      start = @start(date, meal.at)
+      if since < start and (start <= now or date < today) { due.push(Serving { date, meal }) }
     }
   }
 
