@@ -70,3 +70,13 @@ test "that meal isn't logged by a run that began after its day had ended" {
     expect process.stdout() == "A1: 500 g in this run, 500 g of 1000 g on 2027-03-28\n"
   })
 }
+
+test "that meal is logged though the run is stopped before its pen has another turn" {
+  with_farm(nuuk, () => {
+    set_clock("2027-03-27T22:59:50-02:00")
+    process = start_feeding()
+    wait(20s)  // The blower is still being left alone.
+    stop_feeding(process)
+    expect process.stderr().count(lost_meal) == 1
+  })
+}

@@ -480,3 +480,15 @@ test "a meal that passes while the blower is busy with another pen is logged too
     expect process.stderr().count(`"B": the meal at 09:01:10 ended 1200 g short`) == 1
   })
 }
+
+test "so is one that passes like that just before a shutdown" {
+  Peers.setup.meal_window = 10s
+  Peers.setup.pens[1].meal_times = ["09:01:05", "15:00"]
+  with_farm(Peers.setup, () => {
+    Peers.pipes["A"] = each(Pipe.slow, Pipe.hangs_up)
+    process = start_feeding()
+    wait_until("09:01:20")
+    stop_feeding(process)
+    expect process.stderr().count(`"B": the meal at 09:01:05 ended 1200 g short`) == 1
+  })
+}
