@@ -187,3 +187,32 @@ test "each meal that ends short is logged once, with what it lacks, however busy
     }
   })
 }
+
+test "a run has logged each meal that ended short before it did, and no other, whenever it's stopped" (
+  starts: MealStarts,
+  window: WindowSeconds,
+  pipe: Pipe,
+  stop: SecondsPastNine,
+) {
+  set_time_limit(300s)
+  times = starts.keys().map(start => TimeOfDay.from_ms_since_midnight((9h + 1s * start).ms()))
+  Peers.setup.meal_window = 1s * window
+  Peers.setup.pens[0].meal_times = ["09:00:30", "15:00"]
+  Peers.setup.pens[1].meal_times = times.map(at => "{at}")
+  Peers.setup.pens[1].daily_ration = 1200 * times.size
+  with_farm(Peers.setup, () => {
+    Peers.pipes["A"] = pipe
+    nine = farm_time()
+    process = start_feeding()
+    wait(1s * stop)
+    stop_feeding(process)
+
+    for i, start in starts.keys() {
+      next = starts.keys().filter(other => other > start).min() else start + window
+      end = nine + 1s * min(next, start + window)
+      is_short = end <= farm_time() and saved_tally("B").fed_at(times[i]) < 1200
+      expect process.stderr().count("\"B\": the meal at {times[i]} ended")
+        == if is_short { 1 } else { 0 }
+    }
+  })
+}
