@@ -50,7 +50,8 @@ None.
 - A crash or a failed save can leave a pulse counted as unconfirmed though it was never sent.
 - The ledger knows a meal by its time, so a moved meal is served again, as far as the day's ration
   allows.
-- A meal that ends short during a run is logged at its pen's next turn.
+- A meal that ends short during a run is logged at its pen's next turn, or at the shutdown if that
+  comes first. A whole day that passes between two turns, as when the clock is set, is left out.
 - Pens' names, blowers' names and blowers' URLs can't repeat, whatever their case. A URL is the
   same by http or https, with its usual port written out, or with other escapes, spare slashes or
   order of parameters. Two names or addresses of one machine are taken for two blowers.

@@ -2,7 +2,6 @@
 // them in turn, which is what keeps two pulses from sharing the blower.
 import client
 import tasks
-import time { Date }
 import web
 import ./devices
 import ./farm { Blower, Farm, Pen }
@@ -10,6 +9,7 @@ import ./feeder { Feeder }
 import ./ledger { Ledger }
 import ./monitor { LatestReadings, Readings }
 import ./report { PenReport }
+import ./schedule { Calendar }
 
 // An idle blower looks for work this often, and so it also follows a clock that has been set.
 const idle_interval = 1s
@@ -48,21 +48,22 @@ pub fn run(plan: Farm, records: Ledger) -> List<PenReport> {
     any kept in by_blower { identical(kept, feeders) }
   }
 
-  today = plan.calendar.date(Clock.now())
-  report_on(by_blower.flat_map(feeders => copy feeders), today, records)
+  report_on(by_blower.flat_map(feeders => copy feeders), plan.calendar, records)
 }
 
 spec fn is_report_on(report: PenReport, source: Feeder) -> Bool {
   report.pen == source.pen.name and report.run == source.run
 }
 
-fn report_on(take feeders: List<Feeder>, today: Date, records: Ledger) -> List<PenReport> {
+fn report_on(take feeders: List<Feeder>, calendar: Calendar, records: Ledger) -> List<PenReport> {
   claim result.size == (old feeders).size
   claim every i, report in result { is_report_on(report, (old feeders)[i]) }
 
+  now = Clock.now()
   var reports = List<PenReport>()
   for edit each in feeders {
-    reports.push(tasks.uncanceled(forever, () => each.report(today, records)))
+    each.end_meals(calendar, now, records)  // A meal may have ended since its last turn.
+    reports.push(tasks.uncanceled(forever, () => each.report(calendar.date(now), records)))
   }
 
   reports

@@ -8,7 +8,7 @@ import ./ledger { Ledger }
 import ./monitor
 import ./ration { Meal, Portion, Tally }
 import ./report { PenReport, RunTotal }
-import ./schedule { Serving }
+import ./schedule { Calendar, Serving }
 
 data Day { date: Date, tally: Tally }
 data Pulse { grams: Portion, outcome: Outcome }
@@ -91,8 +91,7 @@ pub fn Feeder.take_turn(edit self, plan: Farm, records: Ledger) -> Outcome? {
   claim @run.fed_grams == old @run.fed_grams + fed_so_far()
 
   now = Clock.now()
-  @end_meals(plan.calendar.ended(@pen.meals, @last_turn, now), records)
-  @last_turn = now
+  @end_meals(plan.calendar, now, records)
 
   serving = try plan.calendar.serving(@pen.meals, now)
   if Clock.monotonic() < @next_try or not may_start(@pen, serving, plan) { return none }
@@ -109,9 +108,12 @@ pub fn Feeder.take_turn(edit self, plan: Farm, records: Ledger) -> Outcome? {
 
 // Tells the manager of feed that the pen has missed for good. A busy blower can keep it from its
 // turn for a whole meal, or several.
-fn Feeder.end_meals(edit self, meals: [Serving], records: Ledger) {
+pub fn Feeder.end_meals(edit self, calendar: Calendar, now: Moment, records: Ledger) {
+  meals = calendar.ended(@pen.meals, @last_turn, now)
+  @last_turn = now
   for ended in meals {
-    tally = @read_tally(ended.date, records) else continue
+    // Each meal comes here only once, so a shutdown mustn't cut the read short.
+    tally = tasks.uncanceled(forever, () => @read_tally(ended.date, records)) else continue
     missed = ended.meal.grams - tally.fed_at(ended.meal.at)
     if missed > 0 {
       Log.line("{@pen.name}: the meal at {ended.meal.at} ended {missed} g short")
