@@ -13,6 +13,7 @@ None.
 6. Once it's told to stop, it starts no pulse, and its report leaves out no feed that went out.
 7. A pen is fed by its own settings, through its own blower, and no pulse starts outside its meal.
 8. A meal that's lost when the clocks change is logged once, like any other short meal.
+9. A blower always has the whole pulse timeout to confirm a pulse.
 
 ## Other rules
 - The ration is split evenly among the meals, and missed feed isn't made up.

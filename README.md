@@ -109,9 +109,11 @@ Each rule is proved as far as it says here. The proofs don't show that any pulse
 - A pulse goes to the blower that lists its pen, and each listed blower is worked by one task.
 - That task starts no pulse while it's waiting for an answer. It sleeps for a whole pulse timeout
   before its first pulse, and after each that's unconfirmed.
-- Only tested: that the wait for an answer and the sleep last that whole timeout, that only 200 and
-  204 confirm a pulse, and that a URL can't be listed twice. That a blower keeps to the timeout is
-  taken on trust.
+- A blower is given the whole pulse timeout to confirm a pulse, up to the runtime's longest limit of
+  557 years. A shutdown doesn't cancel that wait, and is allowed at least as long.
+- Only tested: that the runtime and the HTTP client keep to the limits that they're given, that the
+  sleep lasts the whole timeout, that only 200 and 204 confirm a pulse, and that a URL can't be
+  listed twice. That a blower keeps to the timeout is taken on trust.
 
 **The report**
 - A pen's total for the run grows by each of its pulses that counts as fed, and by nothing else.
@@ -134,7 +136,8 @@ and that a pulse is only confirmed or taken back if it was counted.
 
 The tests run the whole program against simulated blowers, probes and clocks, with lost calls,
 failing disks and power cuts, and compare its reports with what the blowers sent. Some give each pen
-different settings, or the farm another timeout, another time zone or slow handshakes.
+different settings, or the farm another timeout, another time zone, a change of the clocks or slow
+handshakes. Others change a pen's name between runs.
 test/real_farm.py runs it on 200 pens with real sockets and signals.
 
 NOTES.md has the smaller rules.

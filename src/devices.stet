@@ -75,8 +75,12 @@ pub fn connect(blower: web.Site, pen: Str, grams: Portion, timeout: Duration) ->
     identical(client.site, blower) and client.network?.connect_timeout == 2s
   }
 
-  claim before web.open_upload(request, _, _, _) {
-    request.method == "POST" and request.status_only and request.timeout == timeout
+  // Each of its waits has the whole timeout, and no limit starts before the pulse does.
+  claim before web.open_upload(request, _, time_limit, _) {
+    request.method == "POST"
+      and request.status_only
+      and request.timeout == timeout
+      and time_limit == forever
   }
 
   client = web.Client { site: blower, network: web.Network { connect_timeout } }
@@ -94,6 +98,9 @@ pub fn connect(blower: web.Site, pen: Str, grams: Portion, timeout: Duration) ->
   PulseCall { blower, pen, grams, timeout, link }
 }
 
+// The runtime cuts any time limit down to this, which is 557 years.
+const longest_limit_ms = 1 << 44
+
 // Asks for the pulse, and waits for it to end. A shutdown waits too, since hanging up wouldn't stop
 // the pellets.
 pub fn send_pulse(take call: PulseCall) -> web.SendResult {
@@ -105,6 +112,21 @@ pub fn send_pulse(take call: PulseCall) -> web.SendResult {
   claim before web.Upload.write(_, body) {
     body == json.encode(PulseRequest { pen: old call.pen, grams: old call.grams }).bytes
   }
+
+  // The wait is shielded from a shutdown, and its limit is the whole timeout. A claim can't name
+  // `tasks.uncanceled`, so these name what that asks of the runtime. The client's own limits are
+  // the request's, which `connect` has a claim on.
+  claim before Tasks.enter_scope(kind, limit_ms) {
+    timeout_ms = old call.timeout.micros().ceil_div(1000)
+    kind is :shield and limit_ms == timeout_ms.clamp(0, longest_limit_ms)
+  } except [Http]
+
+  claim before web.Upload.write(_, _) { Tasks.enter_scope called }
+  claim before web.Upload.finish(_) {
+    Tasks.enter_scope called and Tasks.leave_scope never called
+  } except [Http]
+
+  claim never uses tasks except [Tasks.enter_scope, Tasks.leave_scope, web.Upload.finish, Http]
 
   // Once it has been told, the result is what came of that.
   claim web.Upload.write never called

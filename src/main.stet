@@ -74,6 +74,11 @@ fn feed_and_report(plan: Farm, records: Ledger) -> u8 {
 }
 
 fn main() -> u8 {
+  // A shutdown has time to wait for a pulse that has only just begun.
+  claim before sockets.until_signal(_, grace, _) {
+    any load_farm returned plan { grace >= plan.pulse_timeout }
+  }
+
   options = cli.read<Options>("penfeed") catch e { return cli.report(e) }
   plan = load_farm() catch e {
     return match e {

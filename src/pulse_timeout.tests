@@ -1,7 +1,9 @@
 // Scenes with a pulse timeout that's well below or above the default of 30 s. The fake farm fails
 // any of them in which a blower is asked for a pulse while it's still busy.
 import server/scenarios { Peers, power_loss, wait }
-import ./fake_farm { FakeFarm, Pipe, Setup, farm_time, start_feeding, stop_feeding, with_farm }
+import ./fake_farm {
+  FakeFarm, PenSetup, Pipe, Setup, farm_time, set_clock, start_feeding, stop_feeding, with_farm,
+}
 
 with scenarios, Peers = FakeFarm {}
 
@@ -69,4 +71,53 @@ test "a shutdown gives a running pulse the whole timeout, and reports it" {
     expect process.stdout().contains("A: 500 g in this run, ")
     expect process.stdout().contains("C: 500 g (500 g unconfirmed) in this run, ")
   })
+}
+
+// Stops the run soon after A1's first pulse has begun, which the blower confirms with 1 s to spare.
+// Returns the report.
+fn stop_during_a_slow_pulse(timeout: Duration, signal_after: Duration) -> Text {
+  pen = PenSetup {
+    name: "A1",
+    blower: "north",
+    meal_times: ["00:00"],
+    pulse_grams: 100,
+    daily_ration: 500,
+  }
+
+  Peers.setup = Setup { meal_window: 24h, pulse_timeout: timeout, pens: [pen] }
+  Peers.pipes["A1"] = :slow
+  var report = ""
+  with_farm(Peers.setup, () => {
+    set_clock("2027-01-06T09:00:00Z")
+    process = start_feeding()
+    wait(timeout - 1s)
+    began = await_pulse("A1")
+    wait(max(0s, began + signal_after - farm_time()))
+    process.signal(:term)
+    wait(timeout)
+    expect process.exit_code() == 0
+    report = process.stdout()
+  })
+
+  report
+}
+
+test "a shutdown waits for a pulse that's confirmed after 599 s of its 600" {
+  expect stop_during_a_slow_pulse(600s, signal_after: 10s)
+    == "A1: 100 g in this run, 100 g of 500 g on 2027-01-06\n"
+}
+
+// The claims end at the HTTP client, which has limits of its own. These go up to 17 years, since a
+// simulated sleep of 32 never ends.
+type Doublings = Int where 2 <= it <= 29
+type Percent = Int where 51 <= it <= 100
+
+test "a pulse that's confirmed within the timeout counts as confirmed, however long that is" (
+  doublings: Doublings,
+  percent: Percent,
+) {
+  set_time_limit(300s)
+  seconds = ((1 << doublings) * percent).ceil_div(100)
+  report = stop_during_a_slow_pulse(1s * seconds, signal_after: 0s)
+  expect report.starts_with("A1: 100 g in this run, ") and not report.contains("unconfirmed")
 }
