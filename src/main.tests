@@ -53,3 +53,9 @@ test "a farm needs a pen" {
   result = run_with_farm(`{"time_zone": "UTC", "blowers": []}`)
   expect result.exit_code == 2 and result.stderr.contains("there are none")
 }
+
+test "one farm can't have both A1 and a1, even on different blowers" {
+  result = run_with_farm(small_farm.replace(`"A"`, `"A1"`).replace(`"B"`, `"a1"`))
+  expect result.exit_code == 2 and result.stdout == ""
+  expect result.stderr.contains(`"a1" is listed twice`)
+}

@@ -1,9 +1,11 @@
 #!/usr/bin/env python3
 """Runs the built program, $PROGRAM, on a large farm, with real sockets, files and signals.
 
-The first run is killed in the middle of a meal, and the second finishes it.
+The first run is killed in the middle of a meal, and the second finishes it. The third has the
+pens' names in capitals, and years of files in its ledger.
 """
 import collections
+import datetime
 import http.server
 import json
 import os
@@ -58,10 +60,10 @@ class Server(http.server.ThreadingHTTPServer):
     request_queue_size = 1024
 
 
-def write_farm(url):
+def write_farm(url, spell=str):
     def pen(name):
         return {
-            "name": name, "probe_url": f"{url}/{name}", "meal_times": ["00:00"],
+            "name": spell(name), "probe_url": f"{url}/{name}", "meal_times": ["00:00"],
             "pulse_grams": 500, "daily_ration_grams": RATION,
             "min_oxygen_mg_per_l": 6.5, "max_reading_age_seconds": 60,
         }
@@ -125,3 +127,18 @@ for pen in fed_pens:
 
 # The kill can leave one pulse of each blower in doubt, and the signal can hold back one more.
 assert sum(saved(pen)["confirmed_grams"] < RATION for pen in fed_pens) <= 2 * BLOWERS
+
+for days_ago in range(2, 2 * 365):
+    date = datetime.date.today() - datetime.timedelta(days_ago)
+    for pen in PENS:
+        open(f"ledger/{date}.{pen}.json", "w").close()
+
+write_farm(f"http://127.0.0.1:{server.server_port}", str.upper)
+end = time.monotonic() + 8  # The blowers are left alone for the first 3 s.
+report, code = run_until(lambda: time.monotonic() > end, subprocess.Popen.terminate)
+
+lines = dict(line.split(": ") for line in report.splitlines())
+assert code == 0 and list(lines) == [pen.upper() for pen in PENS], code
+for pen in fed_pens:
+    assert received[pen] + received[pen.upper()] <= RATION, pen
+    assert f", {RATION} g of {RATION} g" in lines[pen.upper()], lines[pen.upper()]
