@@ -53,6 +53,7 @@ None.
   allows.
 - A meal that ends short during a run is logged at its pen's next turn, or at the shutdown if that
   comes first. A whole day that passes between two turns, as when the clock is set, is left out.
+  If the pen's count can't be read then, the log says that instead.
 - Pens' names, blowers' names and blowers' URLs can't repeat, whatever their case. A URL is the
   same by http or https, with its usual port written out, or with other escapes, spare slashes or
   order of parameters. Two names or addresses of one machine are taken for two blowers.

@@ -89,11 +89,12 @@ Each rule is proved as far as it says here. The proofs don't show that any pulse
   have changed it since. No save goes to another pen or day, or drops feed that counts.
 - A pulse stays counted unless it never left or the blower answered 4xx. Its request is made once.
 - A file that can't be read isn't taken for a day without feed.
-- A count that's loaded is the sum of the files that were read for it. What a save writes, with the
-  files that it read under other spellings, adds up to the count that it was given.
-- Only tested: finding each spelling's file exactly once, that the files give back what was saved,
-  even after a power cut, that a damaged one is refused, and that two runs can't share a ledger. So
-  the ration across a restart or a change of case rests on tests too.
+- A day's total is the sum of the files that were read for it. The total that a save writes, with
+  those that it read under other spellings, adds up to the one that it was given.
+- Only tested: the same for each meal and for what's confirmed, finding each spelling's file exactly
+  once, that the files give back what was saved, even after a power cut, that a damaged one is
+  refused, and that two runs can't share a ledger. So the ration across a restart or a change of
+  case rests on tests too.
 
 **Oxygen, meal times and shutdown**
 - After that save, and after connecting to the blower, checks found the pen's oxygen safe, its meal
