@@ -4,8 +4,8 @@
 None.
 
 ## Rules that must always hold
-1. No pen gets more than its daily ration, whatever is retried, and even across a crash or a restart,
-   and however its name is capitalized from one run to the next.
+1. No pulse takes a pen past its daily ration, with recorded hand feed included, whatever is retried,
+   even across a crash or a restart, and however its name is capitalized from one run to the next.
 2. No pulse is sent to a pen whose latest oxygen reading is low, too old or missing.
 3. A pulse that may have gone out counts as fed.
 4. A blower is never asked to serve two pens at once.
@@ -14,6 +14,12 @@ None.
 7. A pen is fed by its own settings, through its own blower, and no pulse starts outside its meal.
 8. A meal that's lost when the clocks change is logged once, like any other short meal.
 9. A blower always has the whole pulse timeout to confirm a pulse.
+10. From a successful hold until its release, no pulse starts for that pen, whatever crashes or
+    restarts. A pen whose hold can't be read is taken as held.
+11. Once hand feed has been recorded, new pulses send only what their meal and the ration still lack.
+12. However commands and a run overlap, no recorded feed is lost or counted twice.
+13. A command ends by itself, contacts no device and never keeps a run from starting. `--status`
+    changes nothing.
 
 ## Other rules
 - The ration is split evenly among the meals, and missed feed isn't made up.
@@ -35,14 +41,15 @@ None.
 - A blower has 2 s to accept a connection, and over https up to 10 s more for the handshake. A pulse
   starts after that, when the blower is told the pen and amount, and its timeout runs from then.
 - Requests carry no deadline, and a blower is trusted to drop a late pulse.
-- A pulse that has been started isn't called back by a low reading, a shutdown or the end of its
-  meal or day.
+- A pulse that has been started isn't called back by a low reading, a hold, hand feed, a shutdown or
+  the end of its meal or day.
 - A poll that fails, takes over 5 s or gives more than 50 mg/L isn't a reading. The pen's last
   reading stands until it's too old.
 - A level whose age is missing or makes no sense counts as a very old reading. So it can pause a
   pen, but can't end a pause or keep a reading fresh.
 - Names that differ only in case are one pen, with one count for each day. The log and the report
-  spell the name as the farm file now does. Any other new name is a new pen with a full ration.
+  spell the name as the farm file now does. Any other new name is a new pen, with a full ration and
+  no hold.
 - Where the ledger has a pen's day under several spellings, their feed is added up, meal by meal, and
   counted once. A file that's put there under another spelling during a run counts from the next.
 - A pen isn't fed while any of its files for the day can't be read, or its own can't be saved. A
@@ -57,6 +64,21 @@ None.
 - Pens' names, blowers' names and blowers' URLs can't repeat, whatever their case. A URL is the
   same by http or https, with its usual port written out, or with other escapes, spare slashes or
   order of parameters. Two names or addresses of one machine are taken for two blowers.
+- A run finds a hold or a release at the pen's next turn, or at the shutdown, and logs it then. One
+  that's undone before then isn't logged. A held pen's meals are logged as short, like any others.
+- Hand feed belongs to the day and the meal in which it's recorded, by the command's farm file. What
+  goes past that meal, or is given between meals, comes off the end of the day's ration.
+- A pulse that hand feed has made too large is called off before it starts, and a smaller one follows.
+- The warning about the ration comes whenever an entry leaves the day's total above it.
+- An amount above 2^63 - 1 is a bad one, and an entry that would take a day's hand feed past that
+  isn't saved.
+- A count is unknown if its pulses or its hand feed can't be read. Its line still ends in `, held`
+  if the pen is. A hold that can't be read is explained on standard error, and isn't a failure.
+- A command that's given an option twice exits with 2.
+- A change to a pen waits up to 30 s for other commands on that pen, and for a pulse that's just
+  starting, and then fails. A pulse waits up to 1 s for them, and then counts it as trouble with the
+  ledger.
+- A command whose line can't be printed exits with 1, and says that any change was made.
 - No report is promised while the ledger's disk hangs.
 - A signal before the farm file and the ledger have been opened ends the program with no report. So
   does a second Ctrl-C, or a shutdown that takes 30 s longer than the pulse timeout.
