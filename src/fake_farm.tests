@@ -5,8 +5,8 @@
 // pulses of 500 g.
 import json
 import server/scenarios {
-  FakeResponse, HostProcess, PeerRequest, Peers, checkpoint, move_clock, peer_address, read_file,
-  start_command, wait,
+  CommandResult, FakeResponse, HostProcess, PeerRequest, Peers, checkpoint, move_clock,
+  peer_address, read_file, run_command, start_command, wait,
 }
 import time
 import tzdata
@@ -182,6 +182,9 @@ pub fn stop_feeding(process: HostProcess) {
   process.signal(:term)
   expect process.wait_for_exit(2m) == 0
 }
+
+// Gives a command, such as "--status", and waits for it to end.
+pub fn give(options: Str) -> CommandResult { run_command("farm.json --ledger ledger {options}") }
 
 pub fn farm_time() -> Moment { Moment.from_ms(checkpoint().at) }
 

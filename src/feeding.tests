@@ -4,7 +4,7 @@ import server/scenarios {
   wait, write_file,
 }
 import ./fake_farm {
-  FakeFarm, Pipe, Probe, farm_time, saved_tally, start_feeding, stop_feeding, time_until,
+  FakeFarm, Pipe, Probe, farm_time, give, saved_tally, start_feeding, stop_feeding, time_until,
   wait_until, with_farm,
 }
 
@@ -354,6 +354,20 @@ test "a second run on the same ledger refuses to start" {
     process = start_feeding()
     second = run_command("farm.json --ledger ledger")
     expect second.exit_code == 1 and second.stderr.contains("another run")
+    stop_feeding(process)
+  })
+}
+
+test "the status can be seen during a run, and has a running pulse as unconfirmed" {
+  with_farm(() => {
+    process = start_feeding()
+    wait_until("09:01:07")
+    expect give("--status").stdout == """
+      A: 500 g of 2400 g today
+      B: 500 g of 2400 g (500 g unconfirmed) today
+      C: 1000 g of 2400 g (500 g unconfirmed) today
+
+      """
     stop_feeding(process)
   })
 }

@@ -13,7 +13,7 @@ import ./ration { Tally }
 
 pub type Ledger {
   folder: Path,
-  _lock: io.Lock,
+  _lock: io.Lock?,  // Only a run has it.
 
   // The files that earlier runs left, by their names in lower case. There may be years of them, so
   // they're only listed once. That's enough, since a run spells each pen in one way.
@@ -30,8 +30,16 @@ pub Damaged is Shown {
 pub fn Ledger.open(folder: Path) -> Ledger {
   io.make_folders(folder)
   lock = io.lock("{folder}/", 0s)
-  earlier_files = io.list_names(folder).group_by(file => file.lower_ascii())
-  Ledger { folder, _lock: lock, earlier_files }
+  Ledger { folder, _lock: lock, earlier_files: list_files(folder) }
+}
+
+// Opens the ledger for a command, without getting in a run's way. Fails if the folder is missing.
+pub fn Ledger.visit(folder: Path) -> Ledger {
+  Ledger { folder, _lock: none, earlier_files: list_files(folder) }
+}
+
+fn list_files(folder: Path) -> Map<Text, List<Text>> {
+  io.list_names(folder).group_by(file => file.lower_ascii())
 }
 
 pub fn Ledger.load(self, pen: Str, date: Date) -> Tally {

@@ -1,11 +1,14 @@
-// penfeed FARM --ledger FOLDER
+// penfeed FARM --ledger FOLDER [COMMAND]
 //
-// Feeds the pens that the file FARM lists, and keeps count of their feed in FOLDER.
+// Feeds the pens that the file FARM lists, and keeps count of their feed in FOLDER. Given a
+// command, it does just that, and ends.
 import cli
 import io
 import settings
 import sockets
 import tasks
+import time { Date }
+import ./commands { Command }
 import ./devices
 import ./dispatch
 import ./farm { Farm, FarmFile }
@@ -36,9 +39,22 @@ const time_to_finish = 30s
 data Options {
   farm: cli.File,    // the JSON file that lists the blowers and their pens
   ledger: cli.File,  // where to keep count of each day's feed
+  status: Bool,      // just print what each pen has had today
+  date: Date?,       // with --status, the day to print instead
+} where date is none or status, "--date only goes with --status"
+
+Options is cli.Cli {
+  farm as "FARM", ledger as "--ledger FOLDER", date as "--date YYYY-MM-DD"
 }
 
-Options is cli.Cli { farm as "FARM", ledger as "--ledger FOLDER" }
+// Returns none if the farm is to be run.
+fn Options.command(self) -> Command? {
+  if not @status { return none }
+
+  // A run takes an option's last value, but a command mustn't drop part of what was asked.
+  _ = cli.read<Options>("penfeed", reject_repeats: true)
+  :status(@date)
+}
 
 fn load_farm() -> Farm {
   file = settings.load(() => settings.read_json<FarmFile>(cli.given<Options>().farm.path()))
@@ -86,6 +102,9 @@ fn main() -> u8 {
       cli.Error(error) => cli.report(error)
     }
   }
+
+  asked = options.command() catch e { return cli.report(e) }
+  if asked is some(command) { return commands.run(command, plan, options.ledger.path()) }
 
   records = Ledger.open(options.ledger.path()) catch e {
     if e.reason is :busy {

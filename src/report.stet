@@ -1,5 +1,6 @@
-// Words the report that's printed at shutdown.
+// Words the report that's printed at shutdown, and the status.
 import time { Date }
+import ./farm { Pen }
 import ./ration { Portion, Tally }
 
 // What one run sent a pen. Its rations may add up to more than an Int holds.
@@ -18,13 +19,23 @@ fn PenReport.line(self) -> Text {
   // A line begins with its pen and all that this run has fed it.
   claim result.starts_with("{@pen}: {@run.fed_grams} g")
 
-  today = if @today is some(tally) {
-    "{tally.fed_grams} g of {@daily_ration} g{doubt(tally.unconfirmed_grams())}"
-  } else {
-    "an unknown amount"
-  }
-
+  today = amount(@today, @daily_ration)
   "{@pen}: {@run.fed_grams} g{doubt(@run.unconfirmed_grams)} in this run, {today} on {@date}\n"
+}
+
+pub fn status_line(pen: Pen, today: Tally?) -> Text {
+  "{pen.name}: {amount(today, pen.daily_ration)} today\n"
+}
+
+// This has no ration, since that may have changed.
+pub fn dated_line(pen: Pen, count: Tally?, date: Date) -> Text {
+  "{pen.name}: {amount(count, none)} on {date}\n"
+}
+
+fn amount(count: Tally?, daily_ration: Portion?) -> Text {
+  known = count else return "an unknown amount"
+  out_of = daily_ration.map(grams => " of {grams} g") else ""
+  "{known.fed_grams} g{out_of}{doubt(known.unconfirmed_grams())}"
 }
 
 fn doubt(unconfirmed_grams: i128) -> Text {

@@ -1,0 +1,124 @@
+// The commands by themselves, with no run. Pens A1, B7 and C2 have 500, 800 and 300 g a day.
+import server/scenarios { CommandResult, Peers, main_host, start_command, write_file }
+import ./fake_farm { FakeFarm, PenSetup, Setup, give, set_clock, with_farm }
+
+const three_pens = Setup {
+  pens: [
+    PenSetup { name: "A1", blower: "north", meal_times: ["08:00"], daily_ration: 500 },
+    PenSetup { name: "B7", blower: "north", meal_times: ["08:00"], daily_ration: 800 },
+    PenSetup { name: "C2", blower: "south", meal_times: ["08:00"], daily_ration: 300 },
+  ],
+}
+
+with scenarios, Peers = FakeFarm { setup: three_pens }
+
+fn write_count(name: Str, fed: Int, confirmed: Int) {
+  write_file(
+    "ledger/{name}.json",
+    "\{\"fed_grams\":{fed},\"confirmed_grams\":{confirmed},\"grams_by_meal\":\{\"08:00:00\":{fed}\}\}\n",
+  )
+}
+
+// It's 2027-03-01, and the ledger has only what an earlier version saved on 2020-03-01.
+fn with_old_ledger(setup: Setup = three_pens, scene: fn()) {
+  with_farm(setup, () => {
+    write_count("2020-03-01.A1", 300, 200)
+    write_count("2020-03-01.a1", 100, 100)
+    write_file("ledger/2020-03-01.B7.json", "\{")
+    scene()
+    expect Peers.polls.is_empty() and Peers.blown.is_empty()  // No command contacts a device.
+  })
+}
+
+fn disk_contents() -> Text { main_host().edit_disk(disk => "{disk.files} {disk.folders}") }
+
+fn expect_refusal(result: CommandResult, exit_code: Int, reason: Str) {
+  expect result.exit_code == exit_code and result.stdout == ""
+  expect result.stderr.contains(reason)
+}
+
+// ## Status
+
+test "the status has today's count for each pen, in the farm file's order" {
+  with_old_ledger(() => {
+    write_count("2027-03-01.a1", 400, 300)
+    write_count("2027-03-01.C2", 300, 300)
+    expect give("--status") == CommandResult {
+      stdout: """
+        A1: 400 g of 500 g (100 g unconfirmed) today
+        B7: 0 g of 800 g today
+        C2: 300 g of 300 g today
+
+        """,
+    }
+  })
+}
+
+test "today goes by the farm's own clock" {
+  with_old_ledger(Setup { ..three_pens, time_zone: "Pacific/Honolulu" }, () => {
+    set_clock("2027-01-06T09:00:00Z")
+    write_count("2027-01-05.A1", 100, 100)
+    expect give("--status").stdout.starts_with("A1: 100 g of 500 g today\n")
+  })
+}
+
+test "another day's status has no ration, and a damaged count spoils only its own line" {
+  with_old_ledger(() => {
+    result = give("--status --date 2020-03-01")
+    expect result.exit_code == 1 and result.stderr.contains("damaged")
+    expect result.stdout == """
+      A1: 400 g (100 g unconfirmed) on 2020-03-01
+      B7: an unknown amount on 2020-03-01
+      C2: 0 g on 2020-03-01
+
+      """
+
+    set_clock("2020-03-01T09:00:00Z")
+    today = give("--status")
+    expect today.exit_code == 1 and today.stdout.contains("\nB7: an unknown amount today\n")
+  })
+}
+
+test "the status changes nothing" {
+  with_old_ledger(() => {
+    earlier = disk_contents()
+    _ = give(each("--status", "--status --date 2020-03-01"))
+    expect disk_contents() == earlier
+  })
+}
+
+test "a status that's lost ends with 1" {
+  with_old_ledger(() => {
+    process = start_command("farm.json --ledger ledger --status")
+    process.close_output()
+    expect process.wait_for_exit(1m) == 1 and process.stderr().contains("the status was lost")
+  })
+}
+
+// ## Failures
+
+table Slip   | options: Str                                   | reason: Str {
+  bad_date   | "--status --date 2027-02-30"                   | "--date"
+  no_date    | "--status --date"                              | "--date"
+  stray_date | "--date 2027-01-05"                            | "--date"
+  two_dates  | "--status --date 2027-01-05 --date 2027-01-06" | "twice"
+  stray_word | "--status A1"                                  | "too many"
+}
+
+test "a slip in the options is named, and changes nothing" {
+  slip = each(Slip.all)
+  with_old_ledger(() => {
+    earlier = disk_contents()
+    expect_refusal(give(slip.options), 2, slip.reason)
+    expect disk_contents() == earlier
+  })
+}
+
+test "a ledger that isn't there isn't created" {
+  with_farm(three_pens, () => {
+    if each(false, true) { write_file("ledger", "not a folder") }
+    earlier = disk_contents()
+    expect_refusal(give("--status"), 1, "can't open the ledger")
+    expect disk_contents() == earlier
+  })
+}
