@@ -6,7 +6,7 @@ import ./ledger { Ledger }
 import ./ration { Tally }
 import ./report
 
-pub type Command = status(Date?)
+pub type Command = hold(Pen) | release(Pen) | status(Date?)
 
 // Returns the exit code.
 pub fn run(command: Command, plan: Farm, folder: Path) -> u8 {
@@ -14,9 +14,28 @@ pub fn run(command: Command, plan: Farm, folder: Path) -> u8 {
     return io.report(1, "penfeed: can't open the ledger: {e}")
   }
 
-  match command {
-    :status(date) => show_status(date, plan, records)
+  line = match command {
+    :hold(pen) => {
+      records.hold(pen.name) catch e { return report_failed_save(e) }
+      "{pen.name}: held\n"
+    }
+    :release(pen) => {
+      records.release(pen.name) catch e { return report_failed_save(e) }
+      "{pen.name}: released\n"
+    }
+    :status(date) => return show_status(date, plan, records)
   }
+
+  io.write_stdout(line) catch e {
+    return io.report(1, "penfeed: the change was made, but its line was lost: {e}")
+  }
+
+  0
+}
+
+// A disk can fail after it has taken the change.
+fn report_failed_save(cause: io.Error) -> u8 {
+  io.report(1, "penfeed: can't save to the ledger: {cause}. See --status before you try again")
 }
 
 fn show_status(asked: Date?, plan: Farm, records: Ledger) -> u8 {
@@ -26,7 +45,7 @@ fn show_status(asked: Date?, plan: Farm, records: Ledger) -> u8 {
     count = read_count(pen, date, records)
     if count is none { exit_code = 1 }
     text += if asked is none {
-      report.status_line(pen, count)
+      report.status_line(pen, count, is_held(pen, records))
     } else {
       report.dated_line(pen, count, date)
     }
@@ -34,6 +53,12 @@ fn show_status(asked: Date?, plan: Farm, records: Ledger) -> u8 {
 
   io.write_stdout(text) catch e { return io.report(1, "penfeed: the status was lost: {e}") }
   exit_code
+}
+
+fn is_held(pen: Pen, records: Ledger) -> Bool {
+  hold = records.hold_on(pen.name)
+  if hold is :unreadable(_) { Log.line("{pen.name}: {hold}") }
+  hold.is_held()
 }
 
 // Returns none, and logs why, if the count can't be read.

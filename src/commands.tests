@@ -1,5 +1,7 @@
 // The commands by themselves, with no run. Pens A1, B7 and C2 have 500, 800 and 300 g a day.
-import server/scenarios { CommandResult, Peers, main_host, start_command, write_file }
+import server/scenarios {
+  CommandResult, Peers, check_all_or_nothing, main_host, set_disk_fault, start_command, write_file,
+}
 import ./fake_farm { FakeFarm, PenSetup, Setup, give, set_clock, with_farm }
 
 const three_pens = Setup {
@@ -95,14 +97,66 @@ test "a status that's lost ends with 1" {
   })
 }
 
+// ## Holds
+
+test "a pen is held and released in any case, and repeating either is harmless" {
+  with_old_ledger(() => {
+    expect give("--release A1") == CommandResult { stdout: "A1: released\n" }
+    for name in ["a1", "A1"] {
+      expect give("--hold {name}") == CommandResult { stdout: "A1: held\n" }
+    }
+
+    expect give("--status").stdout
+      == "A1: 0 g of 500 g today, held\nB7: 0 g of 800 g today\nC2: 0 g of 300 g today\n"
+    expect not give("--status --date 2027-03-01").stdout.contains("held")
+    for name in ["a1", "A1"] {
+      expect give("--release {name}") == CommandResult { stdout: "A1: released\n" }
+      expect not give("--status").stdout.contains("held")
+    }
+  })
+}
+
+test "a pen whose name looks like an option can be held" {
+  with_old_ledger(Setup { pens: [PenSetup { name: "-N", blower: "north" }] }, () => {
+    expect give("--hold -n") == CommandResult { stdout: "-N: held\n" }
+  })
+}
+
+test "a damaged count doesn't get in a hold's way, and a damaged hold still holds" {
+  with_old_ledger(() => {
+    set_clock("2020-03-01T09:00:00Z")
+    expect give("--hold B7") == CommandResult { stdout: "B7: held\n" }
+    write_file("ledger/b7.hold", "oops")
+    expect give("--status").stdout.contains("B7: an unknown amount today, held\n")
+    expect give("--release B7") == CommandResult { stdout: "B7: released\n" }
+  })
+}
+
+test "a hold or a release that has succeeded outlasts any fault" {
+  command = each("--hold A1", "--release B7")
+  with_old_ledger(() => {
+    _ = give("--hold B7")
+    check_all_or_nothing("farm.json --ledger ledger {command}", reads: [
+      "farm.json --ledger ledger --status",
+    ])
+  })
+}
+
 // ## Failures
 
-table Slip   | options: Str                                   | reason: Str {
-  bad_date   | "--status --date 2027-02-30"                   | "--date"
-  no_date    | "--status --date"                              | "--date"
-  stray_date | "--date 2027-01-05"                            | "--date"
-  two_dates  | "--status --date 2027-01-05 --date 2027-01-06" | "twice"
-  stray_word | "--status A1"                                  | "too many"
+table Slip        | options: Str                                   | reason: Str {
+  bad_date        | "--status --date 2027-02-30"                   | "--date"
+  no_date         | "--status --date"                              | "--date"
+  stray_date      | "--date 2027-01-05"                            | "--date"
+  two_dates       | "--status --date 2027-01-05 --date 2027-01-06" | "twice"
+  stray_word      | "--status A1"                                  | "too many"
+  unknown_hold    | "--hold Z9"                                    | "Z9"
+  unknown_release | "--release Z9"                                 | "Z9"
+  no_pen          | "--hold"                                       | "--hold"
+  dated_hold      | "--hold A1 --date 2027-01-05"                  | "--date"
+  two_commands    | "--hold A1 --release B7"                       | "one command"
+  hold_and_status | "--status --hold A1"                           | "one command"
+  two_holds       | "--hold A1 --hold B7"                          | "twice"
 }
 
 test "a slip in the options is named, and changes nothing" {
@@ -118,7 +172,24 @@ test "a ledger that isn't there isn't created" {
   with_farm(three_pens, () => {
     if each(false, true) { write_file("ledger", "not a folder") }
     earlier = disk_contents()
-    expect_refusal(give("--status"), 1, "can't open the ledger")
+    expect_refusal(give(each("--status", "--hold B7", "--release B7")), 1, "can't open the ledger")
     expect disk_contents() == earlier
+  })
+}
+
+test "a change that can't be saved ends with 1" {
+  with_old_ledger(() => {
+    _ = give("--hold B7")
+    set_disk_fault(:error)
+    expect_refusal(give(each("--hold A1", "--release B7")), 1, "can't save")
+  })
+}
+
+test "a change whose line is lost says that it was made" {
+  with_old_ledger(() => {
+    process = start_command("farm.json --ledger ledger --hold A1")
+    process.close_output()
+    expect process.wait_for_exit(1m) == 1 and process.stderr().contains("the change was made")
+    expect give("--status").stdout.contains("held")
   })
 }

@@ -24,6 +24,7 @@ pub type Feeder {
   pub readonly run: RunTotal = RunTotal {},
   next_try: MonotonicTime = MonotonicTime.distant_past(),
   retry_delay: Duration = first_retry_delay,
+  was_held: Bool = false,  // as it was last logged
 }
   // A feeder stays with one pen and one blower, and its pulses go by those.
   claim every method {
@@ -92,6 +93,7 @@ pub fn Feeder.take_turn(edit self, plan: Farm, records: Ledger) -> Outcome? {
 
   now = Clock.now()
   @end_meals(plan.calendar, now, records)
+  if @check_hold(records) { return none }
 
   serving = try plan.calendar.serving(@pen.meals, now)
   if Clock.monotonic() < @next_try or not may_start(@pen, serving, plan) { return none }
@@ -121,6 +123,14 @@ pub fn Feeder.end_meals(edit self, calendar: Calendar, now: Moment, records: Led
   }
 }
 
+// Returns whether the pen is held, and logs any change.
+fn Feeder.check_hold(edit self, records: Ledger) -> Bool {
+  hold = records.hold_on(@pen.name)
+  if hold.is_held() != @was_held { Log.line("{@pen.name}: {hold}") }
+  @was_held = hold.is_held()
+  @was_held
+}
+
 // The pen waits, and not its blower, since the fault may be in this pen's pipe alone. A retry is an
 // ordinary turn, so the oxygen and the ration are checked again.
 fn Feeder.back_off(edit self) {
@@ -133,7 +143,8 @@ pub fn Feeder.report(edit self, date: Date, records: Ledger) -> PenReport {
   claim if result.today is some(tally) { is_tally_for(tally, @pen, date, old @day) }
 
   today = @read_tally(date, records)
-  PenReport { pen: @pen.name, run: @run, date, today, daily_ration: @pen.daily_ration }
+  is_held = @check_hold(records)
+  PenReport { pen: @pen.name, run: @run, date, today, daily_ration: @pen.daily_ration, is_held }
 }
 
 // Returns none, and logs why, if the day's tally can't be read.
@@ -265,8 +276,8 @@ fn feed_pulse(
 
   call = devices.connect(blower, pen.name, grams, plan.pulse_timeout)
 
-  // A low reading, the end of the meal or a signal may have come during the save or the connect.
-  if not may_start(pen, serving, plan) {
+  // A hold, a low reading, the meal's end or a signal may have come during the save or the connect.
+  if records.hold_on(pen.name).is_held() or not may_start(pen, serving, plan) {
     tally.refund(serving.meal.at, grams)
     save_settled(tally, pen, serving.date, records)
     return none

@@ -6,6 +6,8 @@
 // Names that differ only in case are one pen, so its tally is the sum of the day's files under
 // every spelling. A run writes only the file of its own spelling, with what the others lack. So a
 // save is still one atomic write, and no crash can leave feed in two files or in none.
+//
+// A pen is held while it has a hold file. That has no date, and its name is in lower case.
 import io
 import json
 import time { Date }
@@ -114,3 +116,37 @@ fn Ledger.write_file(self, file: Str, tally: Tally) {
 }
 
 fn file_name(pen: Str, date: Date) -> Text { "{date}.{pen}.json" }
+
+// ## Holds
+
+pub type Hold = released | held | unreadable(io.Error)
+
+pub Hold is Shown {
+  fn text(self) -> LogLine {
+    match self {
+      :released => "released"
+      :held => "held"
+      :unreadable(cause) => "held, since its hold can't be read: {cause}"
+    }
+  }
+}
+
+pub fn Hold.is_held(self) -> Bool { self is not :released }
+
+// What's in the file doesn't matter, so no damage to it can release the pen.
+pub fn Ledger.hold_on(self, pen: Str) -> Hold {
+  has_file = io.exists(@hold_file(pen)) catch e { return :unreadable(e) }
+  if has_file { :held } else { :released }
+}
+
+// The hold survives a power cut once this has returned.
+pub fn Ledger.hold(self, pen: Str) {
+  file = @hold_file(pen)
+
+  // The command that made the file may have been killed before it was synced.
+  io.save_new(file, "") catch io.Error { reason: :exists, .. } { io.sync_parent(file) }
+}
+
+pub fn Ledger.release(self, pen: Str) { io.remove(@hold_file(pen)) }
+
+fn Ledger.hold_file(self, pen: Str) -> Path { "{@folder}/{pen.lower_ascii()}.hold" }

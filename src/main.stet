@@ -11,7 +11,7 @@ import time { Date }
 import ./commands { Command }
 import ./devices
 import ./dispatch
-import ./farm { Farm, FarmFile }
+import ./farm { Farm, FarmFile, Pen }
 import ./feeder
 import ./ledger { Ledger }
 import ./monitor
@@ -25,9 +25,12 @@ claim never uses feeder.feed_pulse except [feeder.Feeder.take_turn]
 claim never uses feeder.Feeder.take_turn except [dispatch.run]
 claim never uses dispatch.run except [feed_and_report]
 
-// No change to the ledger can get around `feed_pulse` either.
-claim never uses files except [files.read, Ledger.open, Ledger.save]
+// No change to the count of pulses can get around `feed_pulse` either, and only staff change a
+// hold.
+claim never uses files except [files.read, Ledger.open, Ledger.save, Ledger.hold, Ledger.release]
 claim never uses Ledger.save except [feeder.feed_pulse]
+claim never uses Ledger.hold except [commands.run]
+claim never uses Ledger.release except [commands.run]
 
 // Readings come from the probes alone.
 claim never uses monitor.Readings.note except [monitor.poll]
@@ -37,23 +40,42 @@ const time_to_finish = 30s
 
 // Feeds a fish farm's pens until it's stopped, and then reports what each received.
 data Options {
-  farm: cli.File,    // the JSON file that lists the blowers and their pens
-  ledger: cli.File,  // where to keep count of each day's feed
-  status: Bool,      // just print what each pen has had today
-  date: Date?,       // with --status, the day to print instead
+  farm: cli.File,         // the JSON file that lists the blowers and their pens
+  ledger: cli.File,       // where to keep count of each day's feed
+  hold: cli.AnyText?,     // just stop this pen's pulses, until it's released
+  release: cli.AnyText?,  // just end this pen's hold
+  status: Bool,           // just print what each pen has had today
+  date: Date?,            // with --status, the day to print instead
 } where date is none or status, "--date only goes with --status"
 
 Options is cli.Cli {
-  farm as "FARM", ledger as "--ledger FOLDER", date as "--date YYYY-MM-DD"
+  farm as "FARM",
+  ledger as "--ledger FOLDER",
+  hold as "--hold PEN",
+  release as "--release PEN",
+  date as "--date YYYY-MM-DD"
 }
 
 // Returns none if the farm is to be run.
-fn Options.command(self) -> Command? {
-  if not @status { return none }
+fn Options.command(self, plan: Farm) -> Command? {
+  var asked = List<Command>()
+  if @hold is some(name) { asked.push(:hold(find_pen(name, plan))) }
+  if @release is some(name) { asked.push(:release(find_pen(name, plan))) }
+  if @status { asked.push(:status(@date)) }
+  if asked.size > 1 {
+    fail cli.invalid("penfeed", "only one command can be given at a time")
+  }
+
+  command = try asked.pop()
 
   // A run takes an option's last value, but a command mustn't drop part of what was asked.
   _ = cli.read<Options>("penfeed", reject_repeats: true)
-  :status(@date)
+  command
+}
+
+fn find_pen(name: cli.AnyText, plan: Farm) -> Pen {
+  plan.pens().first_where(pen => pen.name.equals_no_case_ascii(name.text()))
+    else fail cli.invalid("penfeed", "the farm has no pen named {name.text()}")
 }
 
 fn load_farm() -> Farm {
@@ -103,7 +125,7 @@ fn main() -> u8 {
     }
   }
 
-  asked = options.command() catch e { return cli.report(e) }
+  asked = options.command(plan) catch e { return cli.report(e) }
   if asked is some(command) { return commands.run(command, plan, options.ledger.path()) }
 
   records = Ledger.open(options.ledger.path()) catch e {

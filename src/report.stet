@@ -7,7 +7,14 @@ import ./ration { Portion, Tally }
 pub data RunTotal { fed_grams: i128 = 0, unconfirmed_grams: i128 = 0 }
 
 // `today` includes earlier runs, and is none if the ledger can't be read.
-pub data PenReport { pen: Text, run: RunTotal, date: Date, today: Tally?, daily_ration: Portion }
+pub data PenReport {
+  pen: Text,
+  run: RunTotal,
+  date: Date,
+  today: Tally?,
+  daily_ration: Portion,
+  is_held: Bool,
+}
 
 pub fn text(reports: [PenReport]) -> Text {
   claim result == reports.flat_map(report => report.line().bytes)
@@ -19,12 +26,12 @@ fn PenReport.line(self) -> Text {
   // A line begins with its pen and all that this run has fed it.
   claim result.starts_with("{@pen}: {@run.fed_grams} g")
 
-  today = amount(@today, @daily_ration)
-  "{@pen}: {@run.fed_grams} g{doubt(@run.unconfirmed_grams)} in this run, {today} on {@date}\n"
+  today = "{amount(@today, @daily_ration)} on {@date}{hold_mark(@is_held)}"
+  "{@pen}: {@run.fed_grams} g{doubt(@run.unconfirmed_grams)} in this run, {today}\n"
 }
 
-pub fn status_line(pen: Pen, today: Tally?) -> Text {
-  "{pen.name}: {amount(today, pen.daily_ration)} today\n"
+pub fn status_line(pen: Pen, today: Tally?, is_held: Bool) -> Text {
+  "{pen.name}: {amount(today, pen.daily_ration)} today{hold_mark(is_held)}\n"
 }
 
 // This has no ration, since that may have changed.
@@ -36,6 +43,10 @@ fn amount(count: Tally?, daily_ration: Portion?) -> Text {
   known = count else return "an unknown amount"
   out_of = daily_ration.map(grams => " of {grams} g") else ""
   "{known.fed_grams} g{out_of}{doubt(known.unconfirmed_grams())}"
+}
+
+fn hold_mark(is_held: Bool) -> Str {
+  if is_held { ", held" } else { "" }
 }
 
 fn doubt(unconfirmed_grams: i128) -> Text {

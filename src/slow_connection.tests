@@ -4,7 +4,7 @@ import net
 import tasks
 import tls { Tls }
 import server/scenarios { HostProcess, Peers, move_clock, peer_address, wait }
-import ./fake_farm { FakeFarm, Setup, saved_tally, start_feeding, stop_feeding, wait_until }
+import ./fake_farm { FakeFarm, Setup, give, saved_tally, start_feeding, stop_feeding, wait_until }
 import ./main
 
 with scenarios, Peers = FakeFarm { setup: Setup { poll_interval: 1s } }
@@ -80,6 +80,18 @@ test "a low reading that arrives while a pulse is connecting stops it, at no cos
     wait(10s)
     expect Peers.pulses("C") == [] and saved_tally("C").fed_grams == 0
     Peers.probes.clear()
+    wait(1m)
+    expect Peers.pulses("C") == [500, 500, 200]
+    stop_feeding(process)
+  })
+}
+
+test "so does a hold" {
+  while_connecting(process => {
+    expect give("--hold C").exit_code == 0
+    wait(10s)
+    expect Peers.pulses("C") == [] and saved_tally("C").fed_grams == 0
+    expect give("--release C").exit_code == 0
     wait(1m)
     expect Peers.pulses("C") == [500, 500, 200]
     stop_feeding(process)
