@@ -75,9 +75,9 @@ None.
 - A count is unknown if its pulses or its hand feed can't be read. Its line still ends in `, held`
   if the pen is. A hold that can't be read is explained on standard error, and isn't a failure.
 - A command that's given an option twice exits with 2.
-- A change to a pen waits up to 30 s for other commands on that pen, and for a pulse that's just
-  starting, and then fails. A pulse waits up to 1 s for them, and then counts it as trouble with the
-  ledger.
+- A hold or hand feed waits up to 30 s for other commands on its pen, and for a pulse that's just
+  starting, and then fails. The pen then stays held, but the feed isn't recorded. A pulse waits up to
+  1 s for a command, and then counts it as trouble with the ledger.
 - A command whose line can't be printed exits with 1, and says that any change was made.
 - No report is promised while the ledger's disk hangs.
 - A signal before the farm file and the ledger have been opened ends the program with no report. So

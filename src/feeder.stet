@@ -1,4 +1,5 @@
 // Feeds one pen, a pulse at a time. This is the only module that sends pulses.
+import io
 import tasks
 import time { Date }
 import web
@@ -15,6 +16,12 @@ data Pulse { grams: Portion, outcome: Outcome }
 
 const first_retry_delay = 5s
 const max_retry_delay = 2m
+
+// How long a pulse waits for a command on its pen. The blower's other pens are waiting too.
+const lock_wait = 1s
+
+// How long a pen's lock is kept while its pulse leaves.
+const time_to_leave = 100ms
 
 pub type Feeder {
   pub readonly pen: Pen,
@@ -200,7 +207,7 @@ spec fn was_cleared(pen: Pen, serving: Serving, plan: Farm) -> Bool {
     }
 }
 
-// Returns none if no pulse was asked for. Fails, with nothing sent, if the pulse can't be saved.
+// Returns none if no pulse was asked for. Fails, with nothing sent, if the ledger can't be kept.
 fn feed_pulse(
   edit tally: Tally,
   pen: Pen,
@@ -272,18 +279,21 @@ fn feed_pulse(
   var charged = copy tally
   grams = try charged.charge(serving.meal, pen.pulse_grams, pen.daily_ration)
   tasks.uncanceled(forever, () => records.save(pen.name, serving.date, charged))
-  tally = charged
 
   call = devices.connect(blower, pen.name, grams, plan.pulse_timeout)
 
-  // A hold, a low reading, the meal's end or a signal may have come during the save or the connect.
-  if records.hold_on(pen.name).is_held() or not may_start(pen, serving, plan) {
-    tally.refund(serving.meal.at, grams)
+  pen_lock = last_check(pen, serving, plan, records) catch e {
+    save_settled(tally, pen, serving.date, records)
+    fail e
+  }
+
+  if pen_lock is none {
     save_settled(tally, pen, serving.date, records)
     return none
   }
 
-  answer = devices.send_pulse(call)
+  tally = charged
+  answer = send_and_unlock(call, pen_lock)
   outcome = devices.outcome(answer)
   match outcome {
     :confirmed => tally.confirm(grams)
@@ -294,6 +304,30 @@ fn feed_pulse(
   Log.line("{pen.name}: a pulse of {grams} g was {outcome}: {answer}")
   if outcome is not :unconfirmed { save_settled(tally, pen, serving.date, records) }
   Pulse { grams, outcome }
+}
+
+// A hold, a low reading, the meal's end or a signal may have come during the save or the connect.
+// Returns the pen's lock if the pulse may still start.
+fn last_check(pen: Pen, serving: Serving, plan: Farm, records: Ledger) -> io.Lock? {
+  pen_lock = tasks.uncanceled(forever, () => records.lock_pen(pen.name, lock_wait))
+  if records.hold_on(pen.name).is_held() or not may_start(pen, serving, plan) { return none }
+  pen_lock
+}
+
+// The client sends a request's last byte and waits for the answer in one call. So the lock is let
+// go by a second task, which only gets on while this one waits. Its end can't cut the pulse's wait
+// short, since that's shielded.
+fn send_and_unlock(take call: devices.PulseCall, take pen_lock: io.Lock?) -> web.SendResult {
+  var unsent: devices.PulseCall? = call, kept = pen_lock
+  tasks.cancel_when_with(
+    edit kept,
+    () => devices.send_pulse(unsent.take() else panic("this closure runs once")),
+    (edit lock) => {
+      // It sleeps in parts, so that one stall of the process can't use up the time.
+      for _ in 0..4 { _ = tasks.sleep(time_to_leave / 4) }
+      lock = none
+    },
+  )
 }
 
 // If this fails, the ledger just has the pulse as unconfirmed until the next save.

@@ -8,6 +8,7 @@
 // save is still one atomic write, and no crash can leave feed in two files or in none.
 //
 // A pen is held while it has a hold file. That has no date, and its name is in lower case.
+import file_details
 import io
 import json
 import time { Date }
@@ -117,6 +118,20 @@ fn Ledger.write_file(self, file: Str, tally: Tally) {
 
 fn file_name(pen: Str, date: Date) -> Text { "{date}.{pen}.json" }
 
+// ## Taking turns with commands
+
+// How long a command waits for other commands on its pen, and for a pulse that's just starting.
+const command_wait = 30s
+
+// A run has this lock from a pulse's last check until the blower has been told. So a command that
+// has had it too knows that every later pulse will see its change. Fails with `busy` after `wait`.
+pub fn Ledger.lock_pen(self, pen: Str, wait: Duration) -> io.Lock {
+  // It's a folder, since a lock file would shut out every user but the one who made it.
+  path: Path = "{@folder}/{pen.lower_ascii()}.lock"
+  file_details.make_folder(path, 0x1ff, durable: false) catch io.Error { reason: :exists, .. } {}
+  io.lock(path, wait)
+}
+
 // ## Holds
 
 pub type Hold = released | held | unreadable(io.Error)
@@ -139,12 +154,16 @@ pub fn Ledger.hold_on(self, pen: Str) -> Hold {
   if has_file { :held } else { :released }
 }
 
-// The hold survives a power cut once this has returned.
+// Once this has returned, no pulse starts, and the hold survives a power cut.
 pub fn Ledger.hold(self, pen: Str) {
   file = @hold_file(pen)
 
   // The command that made the file may have been killed before it was synced.
   io.save_new(file, "") catch io.Error { reason: :exists, .. } { io.sync_parent(file) }
+
+  // This waits for a pulse that was cleared before the file was there.
+  pen_lock = @lock_pen(pen, command_wait)
+  _ = take pen_lock
 }
 
 pub fn Ledger.release(self, pen: Str) { io.remove(@hold_file(pen)) }

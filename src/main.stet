@@ -27,7 +27,15 @@ claim never uses dispatch.run except [feed_and_report]
 
 // No change to the count of pulses can get around `feed_pulse` either, and only staff change a
 // hold.
-claim never uses files except [files.read, Ledger.open, Ledger.save, Ledger.hold, Ledger.release]
+claim never uses files except [
+  files.read,
+  Ledger.open,
+  Ledger.save,
+  Ledger.hold,
+  Ledger.release,
+  Ledger.lock_pen,
+]
+
 claim never uses Ledger.save except [feeder.feed_pulse]
 claim never uses Ledger.hold except [commands.run]
 claim never uses Ledger.release except [commands.run]
