@@ -3,7 +3,7 @@ import io
 import time { Date }
 import ./farm { Farm, Pen }
 import ./ledger { Ledger }
-import ./ration { Tally }
+import ./ration { Count }
 import ./report
 
 pub type Command = hold(Pen) | release(Pen) | status(Date?)
@@ -62,8 +62,8 @@ fn is_held(pen: Pen, records: Ledger) -> Bool {
 }
 
 // Returns none, and logs why, if the count can't be read.
-fn read_count(pen: Pen, date: Date, records: Ledger) -> Tally? {
-  records.load(pen.name, date) catch e {
+fn read_count(pen: Pen, date: Date, records: Ledger) -> Count? {
+  records.load_count(pen.name, date) catch e {
     Log.line("{pen.name}: can't read the ledger: {e}")
     return none
   }

@@ -7,7 +7,7 @@ import ./devices { Outcome }
 import ./farm { Farm, Pen }
 import ./ledger { Ledger }
 import ./monitor
-import ./ration { Meal, Portion, Tally }
+import ./ration { Count, Meal, Portion, Tally }
 import ./report { PenReport, RunTotal }
 import ./schedule { Calendar, Serving }
 
@@ -122,8 +122,8 @@ pub fn Feeder.end_meals(edit self, calendar: Calendar, now: Moment, records: Led
   @last_turn = now
   for ended in meals {
     // Each meal comes here only once, so a shutdown mustn't cut the read short.
-    tally = tasks.uncanceled(forever, () => @read_tally(ended.date, records)) else continue
-    missed = ended.meal.grams - tally.fed_at(ended.meal.at)
+    count = tasks.uncanceled(forever, () => @read_count(ended.date, records)) else continue
+    missed = ended.meal.grams - count.fed_at(ended.meal.at)
     if missed > 0 {
       Log.line("{@pen.name}: the meal at {ended.meal.at} ended {missed} g short")
     }
@@ -147,21 +147,24 @@ fn Feeder.back_off(edit self) {
 
 pub fn Feeder.report(edit self, date: Date, records: Ledger) -> PenReport {
   claim result.pen == @pen.name and result.run == @run and result.date == date
-  claim if result.today is some(tally) { is_tally_for(tally, @pen, date, old @day) }
+  claim if result.today is some(count) { is_tally_for(count.pulses, @pen, date, old @day) }
 
-  today = @read_tally(date, records)
+  today = @read_count(date, records)
   is_held = @check_hold(records)
   PenReport { pen: @pen.name, run: @run, date, today, daily_ration: @pen.daily_ration, is_held }
 }
 
-// Returns none, and logs why, if the day's tally can't be read.
-fn Feeder.read_tally(edit self, date: Date, records: Ledger) -> Tally? {
-  @turn_to(date, records) catch e {
+// Returns none, and logs why, if the day's count can't be read.
+fn Feeder.read_count(edit self, date: Date, records: Ledger) -> Count? {
+  by_hand = {
+    @turn_to(date, records)
+    records.load_hand_feed(@pen.name, date)
+  } catch e {
     Log.line("{@pen.name}: can't read the ledger: {e}")
     return none
   }
 
-  @day?.tally
+  Count { pulses: try @day?.tally, by_hand }
 }
 
 fn Feeder.turn_to(edit self, date: Date, records: Ledger) {
@@ -195,6 +198,14 @@ spec fn counted(sent: Int, answer: web.SendResult) -> Int {
 spec fn has_more(tally: Tally, earlier: Tally, meal: Meal, grams: Int) -> Bool {
   tally.fed_grams == earlier.fed_grams + grams
     and tally.fed_at(meal.at) == earlier.fed_at(meal.at) + grams
+}
+
+// The most that the pen can get without passing its ration or its meal.
+spec fn room(pen: Pen, meal: Meal, pulses: Tally, by_hand: Tally) -> Int {
+  min(
+    pen.daily_ration - pulses.fed_grams - by_hand.fed_grams,
+    meal.grams - pulses.fed_at(meal.at) - by_hand.fed_at(meal.at),
+  )
 }
 
 // Checks found the pen's oxygen safe and no shutdown begun. By a time that was read too, the meal
@@ -232,9 +243,11 @@ fn feed_pulse(
 
   // It's of the manager's size, unless a smaller one finishes the ration or the meal.
   claim before devices.send_pulse(call) {
-    ration_left = pen.daily_ration - old tally.fed_grams
-    meal_left = serving.meal.grams - (old tally).fed_at(serving.meal.at)
-    call.grams == min(pen.pulse_grams, min(ration_left, meal_left))
+    any Ledger.load_hand_feed(_, name, date) returned by_hand {
+      name == pen.name
+        and date == serving.date
+        and call.grams == min(pen.pulse_grams, room(pen, serving.meal, old tally, by_hand))
+    }
   }
 
   // It was cleared after that save, and after the blower was reached, since either can take long.
@@ -276,13 +289,14 @@ fn feed_pulse(
     devices.send_pulse never called and identical(tally, old tally)
   }
 
+  by_hand = tasks.uncanceled(forever, () => records.load_hand_feed(pen.name, serving.date))
   var charged = copy tally
-  grams = try charged.charge(serving.meal, pen.pulse_grams, pen.daily_ration)
+  grams = try charged.charge(serving.meal, pen.pulse_grams, pen.daily_ration, by_hand)
   tasks.uncanceled(forever, () => records.save(pen.name, serving.date, charged))
 
   call = devices.connect(blower, pen.name, grams, plan.pulse_timeout)
 
-  pen_lock = last_check(pen, serving, plan, records) catch e {
+  pen_lock = last_check(grams, tally, pen, serving, plan, records) catch e {
     save_settled(tally, pen, serving.date, records)
     fail e
   }
@@ -306,12 +320,21 @@ fn feed_pulse(
   Pulse { grams, outcome }
 }
 
-// A hold, a low reading, the meal's end or a signal may have come during the save or the connect.
-// Returns the pen's lock if the pulse may still start.
-fn last_check(pen: Pen, serving: Serving, plan: Farm, records: Ledger) -> io.Lock? {
+// A hold, hand feed, a low reading, the meal's end or a signal may have come during the save or the
+// connect. Returns the pen's lock if a pulse of `grams`, which isn't in `tally`, may still start.
+fn last_check(
+  grams: Portion,
+  tally: Tally,
+  pen: Pen,
+  serving: Serving,
+  plan: Farm,
+  records: Ledger,
+) -> io.Lock? {
   pen_lock = tasks.uncanceled(forever, () => records.lock_pen(pen.name, lock_wait))
-  if records.hold_on(pen.name).is_held() or not may_start(pen, serving, plan) { return none }
-  pen_lock
+  if records.hold_on(pen.name).is_held() { return none }
+  by_hand = tasks.uncanceled(forever, () => records.load_hand_feed(pen.name, serving.date))
+  if tally.owed(serving.meal, pen.daily_ration, by_hand) < grams { return none }
+  if may_start(pen, serving, plan) { pen_lock } else { none }
 }
 
 // The client sends a request's last byte and waits for the answer in one call. So the lock is let

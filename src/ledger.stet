@@ -7,12 +7,14 @@
 // every spelling. A run writes only the file of its own spelling, with what the others lack. So a
 // save is still one atomic write, and no crash can leave feed in two files or in none.
 //
-// A pen is held while it has a hold file. That has no date, and its name is in lower case.
+// Hand feed has a file of its own for each pen and day, which a run only reads, so neither can save
+// over the other's feed. A pen is held while it has a hold file, which has no date. Both are named
+// in lower case.
 import file_details
 import io
 import json
 import time { Date }
-import ./ration { Tally }
+import ./ration { Count, Tally }
 
 pub type Ledger {
   folder: Path,
@@ -131,6 +133,18 @@ pub fn Ledger.lock_pen(self, pen: Str, wait: Duration) -> io.Lock {
   file_details.make_folder(path, 0x1ff, durable: false) catch io.Error { reason: :exists, .. } {}
   io.lock(path, wait)
 }
+
+// ## Hand feed
+
+pub fn Ledger.load_hand_feed(self, pen: Str, date: Date) -> Tally {
+  @read_file(hand_file_name(pen, date))
+}
+
+pub fn Ledger.load_count(self, pen: Str, date: Date) -> Count {
+  Count { pulses: @load(pen, date), by_hand: @load_hand_feed(pen, date) }
+}
+
+fn hand_file_name(pen: Str, date: Date) -> Text { "{date}.{pen.lower_ascii()}.hand.json" }
 
 // ## Holds
 

@@ -9,7 +9,12 @@ const tuesday = Date { year: 2027, month: 3, day: 2 }
 
 fn one_pulse() -> Tally {
   var tally = Tally.new()
-  _ = tally.charge(Meal { at: TimeOfDay.from_ms_since_midnight(0), grams: 900 }, 500, 900)
+  _ = tally.charge(
+    Meal { at: TimeOfDay.from_ms_since_midnight(0), grams: 900 },
+    500,
+    900,
+    Tally.new(),
+  )
   tally
 }
 
@@ -122,7 +127,7 @@ type Runs = List<(Spelling, Pulses)> where it.size <= 4
 fn Tally.count(edit self, pulses: Pulses, save: fn(Tally)) {
   for (hour, size, ending) in pulses {
     meal = Meal { at: TimeOfDay.from_ms_since_midnight((1h * hour).ms()), grams: 900 }
-    grams = @charge(meal, size, 900) else panic("the ration is ample")
+    grams = @charge(meal, size, 900, Tally.new()) else panic("the ration is ample")
     save(self)
     if ending is :confirmed { @confirm(grams) }
     if ending is :refused { @refund(meal.at, grams) }

@@ -22,6 +22,13 @@ pub fn Tally.new() -> Tally {
   Tally { fed_grams: 0, confirmed_grams: 0, grams_by_meal: Map() }
 }
 
+// Feed that was given by hand, during the meal at `meal_time` if there was one.
+pub fn Tally.by_hand(grams: Portion, meal_time: TimeOfDay?) -> Tally {
+  var grams_by_meal = Map<TimeOfDay, Grams>()
+  if meal_time is some(at) { grams_by_meal[at] = grams }
+  Tally { fed_grams: grams, confirmed_grams: grams, grams_by_meal }
+}
+
 pub fn Tally.unconfirmed_grams(self) -> Int { @fed_grams - @confirmed_grams }
 
 pub fn Tally.fed_at(self, meal_time: TimeOfDay) -> Grams { @grams_by_meal.get(meal_time) else 0 }
@@ -64,33 +71,43 @@ spec fn is_sum(sum: Tally, one: Tally, other: Tally) -> Bool {
 }
 
 // What's still to be sent for this meal. It's less than the meal lacks if the ration would run out
-// first, as it may after the manager has moved a meal or cut the ration.
-pub fn Tally.owed(self, meal: Meal, daily_ration: Portion) -> Grams {
-  max(0, min(meal.grams - @fed_at(meal.at), daily_ration - @fed_grams))
+// first, as it may after hand feed, or after the manager has moved a meal or cut the ration.
+pub fn Tally.owed(self, meal: Meal, daily_ration: Portion, by_hand: Tally) -> Grams {
+  meal_left = max(0, meal.grams - @fed_at(meal.at)) - by_hand.fed_at(meal.at)
+  ration_left = max(0, daily_ration - @fed_grams) - by_hand.fed_grams
+  max(0, min(meal_left, ration_left))
 }
 
 // Counts the meal's next pulse as fed, and returns its size, or none if nothing is owed.
-pub fn Tally.charge(edit self, meal: Meal, pulse_size: Portion, daily_ration: Portion) -> Portion? {
+pub fn Tally.charge(
+  edit self,
+  meal: Meal,
+  pulse_size: Portion,
+  daily_ration: Portion,
+  by_hand: Tally,
+) -> Portion? {
+  spec ration_room = daily_ration - by_hand.fed_grams
+  spec meal_room = meal.grams - by_hand.fed_at(meal.at)
   claim if result is some(grams) {
     // The whole pulse is counted, and takes the pen past neither its ration nor its meal.
     @fed_grams == old @fed_grams + grams
-      and @fed_grams <= daily_ration
+      and @fed_grams <= ration_room
       and @fed_at(meal.at) == old @fed_at(meal.at) + grams
-      and @fed_at(meal.at) <= meal.grams
+      and @fed_at(meal.at) <= meal_room
   } else {
     // A pen only goes without if it has had its ration or its meal.
-    identical(self, old self) and (@fed_grams >= daily_ration or @fed_at(meal.at) >= meal.grams)
+    identical(self, old self) and (@fed_grams >= ration_room or @fed_at(meal.at) >= meal_room)
   }
 
   // A pulse is of the manager's size, unless a smaller one finishes the ration or the meal.
   claim if result is some(grams) {
     grams == pulse_size
-      or (grams < pulse_size and (@fed_grams == daily_ration or @fed_at(meal.at) == meal.grams))
+      or (grams < pulse_size and (@fed_grams == ration_room or @fed_at(meal.at) == meal_room))
   }
 
   claim @confirmed_grams == old @confirmed_grams
 
-  grams = try Portion.of(min(pulse_size, @owed(meal, daily_ration)))
+  grams = try Portion.of(min(pulse_size, @owed(meal, daily_ration, by_hand)))
   @fed_grams += grams
   @grams_by_meal[meal.at] = @fed_at(meal.at) + grams
   grams
@@ -112,4 +129,13 @@ pub fn Tally.refund(edit self, meal_time: TimeOfDay, grams: Portion) {
 
   @fed_grams -= grams
   @grams_by_meal[meal_time] = @fed_at(meal_time) - grams
+}
+
+// All that a pen has had on one day. Each part fits in an Int, but their sum may not.
+pub data Count { pulses: Tally, by_hand: Tally }
+
+pub fn Count.fed_grams(self) -> i128 { i128(@pulses.fed_grams) + @by_hand.fed_grams }
+
+pub fn Count.fed_at(self, meal_time: TimeOfDay) -> i128 {
+  i128(@pulses.fed_at(meal_time)) + @by_hand.fed_at(meal_time)
 }

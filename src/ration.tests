@@ -2,9 +2,15 @@ fn meal(hour: time.Hour, grams: Grams) -> Meal {
   Meal { at: TimeOfDay { hour, minute: 0, second: 0, ms: 0 }, grams }
 }
 
-fn Tally.charge_all(edit self, served: Meal, pulse_size: Portion, ration: Portion) -> List<Int> {
+fn Tally.charge_all(
+  edit self,
+  served: Meal,
+  pulse_size: Portion,
+  ration: Portion,
+  by_hand: Tally = Tally.new(),
+) -> List<Int> {
   var pulses = List<Int>()
-  while @charge(served, pulse_size, ration) is some(grams) { pulses.push(grams) }
+  while @charge(served, pulse_size, ration, by_hand) is some(grams) { pulses.push(grams) }
   pulses
 }
 
@@ -28,6 +34,25 @@ test "the largest ration doesn't overflow" {
   expect tally.charge_all(meal(9, most), most, most) == []
 }
 
+test "hand feed comes off the meal that it was given in, and off the ration" {
+  at_eight = meal(8, 500).at
+  expect Tally.new().owed(meal(8, 500), 1000, Tally.by_hand(150, at_eight)) == 350
+  expect Tally.new().owed(meal(8, 500), 1000, Tally.by_hand(150, none)) == 500
+
+  var tally = Tally.new()
+  expect tally.charge_all(meal(8, 500), 200, 1000, Tally.by_hand(700, at_eight)) == []
+  expect tally.charge_all(meal(16, 500), 200, 1000, Tally.by_hand(700, at_eight)) == [200, 100]
+}
+
+test "the largest hand feed doesn't overflow, even on top of the largest ration" {
+  most = Portion(Int.max_value())
+  var pulses = Tally.new()
+  by_hand = Tally.by_hand(most, meal(8, 0).at)
+  expect pulses.charge_all(meal(8, most), most, most) == [most]
+  expect pulses.charge_all(meal(8, 1), 1, 1, by_hand) == []
+  expect Count { pulses, by_hand }.fed_grams() == i128(most) * 2
+}
+
 type Ending = confirmed | unconfirmed | refused
 type FewHours = Int where 8 <= it <= 10
 type SmallPortion = Int where 1 <= it <= 9
@@ -36,7 +61,7 @@ test "however pulses end, the counts match them" (pulses: List<(FewHours, SmallP
   var tally = Tally.new(), confirmed = 0, unconfirmed = 0
   for (hour, size, ending) in pulses {
     served = meal(hour, 10)
-    grams = tally.charge(served, size, 25) else continue
+    grams = tally.charge(served, size, 25, Tally.new()) else continue
     match ending {
       :confirmed => {
         tally.confirm(grams)

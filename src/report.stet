@@ -1,7 +1,7 @@
 // Words the report that's printed at shutdown, and the status.
 import time { Date }
 import ./farm { Pen }
-import ./ration { Portion, Tally }
+import ./ration { Count, Grams, Portion }
 
 // What one run sent a pen. Its rations may add up to more than an Int holds.
 pub data RunTotal { fed_grams: i128 = 0, unconfirmed_grams: i128 = 0 }
@@ -11,7 +11,7 @@ pub data PenReport {
   pen: Text,
   run: RunTotal,
   date: Date,
-  today: Tally?,
+  today: Count?,
   daily_ration: Portion,
   is_held: Bool,
 }
@@ -27,28 +27,32 @@ fn PenReport.line(self) -> Text {
   claim result.starts_with("{@pen}: {@run.fed_grams} g")
 
   today = "{amount(@today, @daily_ration)} on {@date}{hold_mark(@is_held)}"
-  "{@pen}: {@run.fed_grams} g{doubt(@run.unconfirmed_grams)} in this run, {today}\n"
+  "{@pen}: {@run.fed_grams} g{brackets(@run.unconfirmed_grams)} in this run, {today}\n"
 }
 
-pub fn status_line(pen: Pen, today: Tally?, is_held: Bool) -> Text {
+pub fn status_line(pen: Pen, today: Count?, is_held: Bool) -> Text {
   "{pen.name}: {amount(today, pen.daily_ration)} today{hold_mark(is_held)}\n"
 }
 
 // This has no ration, since that may have changed.
-pub fn dated_line(pen: Pen, count: Tally?, date: Date) -> Text {
+pub fn dated_line(pen: Pen, count: Count?, date: Date) -> Text {
   "{pen.name}: {amount(count, none)} on {date}\n"
 }
 
-fn amount(count: Tally?, daily_ration: Portion?) -> Text {
+fn amount(count: Count?, daily_ration: Portion?) -> Text {
   known = count else return "an unknown amount"
   out_of = daily_ration.map(grams => " of {grams} g") else ""
-  "{known.fed_grams} g{out_of}{doubt(known.unconfirmed_grams())}"
+  details = brackets(known.pulses.unconfirmed_grams(), known.by_hand.fed_grams)
+  "{known.fed_grams()} g{out_of}{details}"
 }
 
 fn hold_mark(is_held: Bool) -> Str {
   if is_held { ", held" } else { "" }
 }
 
-fn doubt(unconfirmed_grams: i128) -> Text {
-  if unconfirmed_grams == 0 { "" } else { " ({unconfirmed_grams} g unconfirmed)" }
+fn brackets(unconfirmed_grams: i128, hand_grams: Grams = 0) -> Text {
+  var parts = List<Text>()
+  if unconfirmed_grams != 0 { parts.push("{unconfirmed_grams} g unconfirmed") }
+  if hand_grams != 0 { parts.push("{hand_grams} g by hand") }
+  if parts.is_empty() { "" } else { " ({parts.join(", ")})" }
 }
