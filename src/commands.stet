@@ -3,10 +3,10 @@ import io
 import time { Date }
 import ./farm { Farm, Pen }
 import ./ledger { Ledger }
-import ./ration { Count }
+import ./ration { Count, Portion, Tally }
 import ./report
 
-pub type Command = hold(Pen) | release(Pen) | status(Date?)
+pub type Command = hold(Pen) | release(Pen) | hand_fed(Pen, Portion) | status(Date?)
 
 // Returns the exit code.
 pub fn run(command: Command, plan: Farm, folder: Path) -> u8 {
@@ -23,6 +23,10 @@ pub fn run(command: Command, plan: Farm, folder: Path) -> u8 {
       records.release(pen.name) catch e { return report_failed_save(e) }
       "{pen.name}: released\n"
     }
+    :hand_fed(pen, grams) => record_hand_feed(pen, grams, plan, records) catch e {
+      if e is io.Error(cause) { return report_failed_save(cause) }
+      return io.report(1, "penfeed: the feed wasn't recorded: {e}")
+    }
     :status(date) => return show_status(date, plan, records)
   }
 
@@ -31,6 +35,19 @@ pub fn run(command: Command, plan: Farm, folder: Path) -> u8 {
   }
 
   0
+}
+
+// Returns the pen's status line.
+fn record_hand_feed(pen: Pen, grams: Portion, plan: Farm, records: Ledger) -> Text {
+  now = Clock.now()
+  entry = Tally.by_hand(grams, plan.calendar.serving(pen.meals, now)?.meal.at)
+  count = records.add_hand_feed(pen.name, plan.calendar.date(now), entry)
+  excess = count.fed_grams() - pen.daily_ration
+  if excess > 0 {
+    Log.line("{pen.name}: warning: that's {excess} g past its daily ration")
+  }
+
+  report.status_line(pen, count, is_held(pen, records))
 }
 
 // A disk can fail after it has taken the change.

@@ -1,6 +1,7 @@
 // The commands by themselves, with no run. Pens A1, B7 and C2 have 500, 800 and 300 g a day.
 import server/scenarios {
-  CommandResult, Peers, check_all_or_nothing, main_host, set_disk_fault, start_command, write_file,
+  CommandResult, Peers, check_all_or_nothing, main_host, power_loss, read_file, remove_file,
+  set_disk_fault, start_command, write_file,
 }
 import ./fake_farm { FakeFarm, PenSetup, Setup, give, set_clock, with_farm }
 
@@ -142,6 +143,78 @@ test "a hold or a release that has succeeded outlasts any fault" {
   })
 }
 
+// ## Hand feed
+
+test "hand feed is recorded for a held pen, and past its ration" {
+  with_old_ledger(() => {
+    expect give("--hold a1") == CommandResult { stdout: "A1: held\n" }
+    fed = give("--hand-fed A1 --grams 600")
+    line = "A1: 600 g of 500 g (600 g by hand) today, held\n"
+    expect fed.exit_code == 0 and fed.stdout == line and fed.stderr.contains("ration")
+    expect_refusal(give("--hand-fed Z9 --grams 100"), 2, "Z9")
+    expect give("--status")
+      == CommandResult { stdout: line + "B7: 0 g of 800 g today\nC2: 0 g of 300 g today\n" }
+  })
+}
+
+test "entries add up under any spelling, and only one that passes the ration brings a warning" {
+  with_old_ledger(() => {
+    write_count("2027-03-01.a1", 200, 100)
+    expect give("--hand-fed a1 --grams 200")
+      == CommandResult { stdout: "A1: 400 g of 500 g (100 g unconfirmed, 200 g by hand) today\n" }
+    write_file("farm.json", three_pens.farm_file().replace("A1", "a1"))
+    expect give("--hand-fed A1 --grams 100")
+      == CommandResult { stdout: "a1: 500 g of 500 g (100 g unconfirmed, 300 g by hand) today\n" }
+    expect give("--hand-fed A1 --grams 1").stderr.contains("1 g past its daily ration")
+  })
+}
+
+test "hand feed goes to the day and the meal that the farm's own clock shows" {
+  with_old_ledger(Setup { ..three_pens, time_zone: "Pacific/Auckland" }, () => {
+    for (time, grams) in [("07:59", 1), ("08:00", 20), ("08:08", 300)] {
+      set_clock("2027-01-06T{time}:00+13:00")
+      expect give("--hand-fed A1 --grams {grams}").exit_code == 0
+    }
+
+    expect read_file("ledger/2027-01-06.a1.hand.json")
+      == `{"fed_grams":321,"confirmed_grams":321,"grams_by_meal":{"08:00:00":20}}` + "\n"
+  })
+}
+
+test "hand feed for a damaged count is refused, and the file is left as it was" {
+  with_old_ledger(() => {
+    file = "ledger/2027-03-01.{each("A1", "a1", "a1.hand")}.json"
+    write_file(file, "\{")
+    expect_refusal(give("--hand-fed A1 --grams 100"), 1, "damaged")
+    expect read_file(file) == "\{"
+    remove_file(file)
+    expect give("--status").stdout.starts_with("A1: 0 g of 500 g today\n")
+  })
+}
+
+test "the largest amount is recorded, and an entry that can't be added to it does no damage" {
+  with_old_ledger(() => {
+    write_count("2027-03-01.A1", 500, 500)
+    line = "A1: 9223372036854776307 g of 500 g (9223372036854775807 g by hand) today\n"
+    expect give("--hand-fed A1 --grams 9223372036854775807").stdout == line
+    expect_refusal(give("--hand-fed A1 --grams 1"), 1, "more than can be counted")
+    expect give("--status").stdout.starts_with(line)
+  })
+}
+
+test "an entry is recorded whole or not at all, and outlasts any fault once it has succeeded" {
+  set_time_limit(300s)
+  with_old_ledger(() => {
+    _ = give("--hand-fed A1 --grams 100")
+    result = simulate(() => give("--hand-fed A1 --grams 20"))
+    power_loss()
+    status = give("--status").stdout
+    expect status.starts_with("A1: 120 g of 500 g (120 g by hand) today\n")
+      or (result.exit_code != 0
+        and status.starts_with("A1: 100 g of 500 g (100 g by hand) today\n"))
+  })
+}
+
 // ## Failures
 
 table Slip        | options: Str                                   | reason: Str {
@@ -157,6 +230,16 @@ table Slip        | options: Str                                   | reason: Str
   two_commands    | "--hold A1 --release B7"                       | "one command"
   hold_and_status | "--status --hold A1"                           | "one command"
   two_holds       | "--hold A1 --hold B7"                          | "twice"
+  no_grams        | "--hand-fed A1"                                | "--grams"
+  stray_grams     | "--grams 100"                                  | "--grams"
+  held_grams      | "--hold A1 --grams 100"                        | "--grams"
+  zero_grams      | "--hand-fed A1 --grams 0"                      | "at least 1"
+  negative_grams  | "--hand-fed A1 --grams -5"                     | "at least 1"
+  half_grams      | "--hand-fed A1 --grams 1.5"                    | "--grams"
+  huge_grams      | "--hand-fed A1 --grams 9223372036854775808"    | "--grams"
+  two_amounts     | "--hand-fed A1 --grams 1 --grams 2"            | "twice"
+  dated_feed      | "--hand-fed A1 --grams 1 --date 2027-01-05"    | "--date"
+  feed_and_hold   | "--hand-fed A1 --grams 1 --hold A1"            | "one command"
 }
 
 test "a slip in the options is named, and changes nothing" {
@@ -172,7 +255,11 @@ test "a ledger that isn't there isn't created" {
   with_farm(three_pens, () => {
     if each(false, true) { write_file("ledger", "not a folder") }
     earlier = disk_contents()
-    expect_refusal(give(each("--status", "--hold B7", "--release B7")), 1, "can't open the ledger")
+    expect_refusal(
+      give(each("--status", "--hold B7", "--release B7", "--hand-fed B7 --grams 1")),
+      1,
+      "can't open the ledger",
+    )
     expect disk_contents() == earlier
   })
 }
@@ -181,7 +268,11 @@ test "a change that can't be saved ends with 1" {
   with_old_ledger(() => {
     _ = give("--hold B7")
     set_disk_fault(:error)
-    expect_refusal(give(each("--hold A1", "--release B7")), 1, "can't save")
+    expect_refusal(
+      give(each("--hold A1", "--release B7", "--hand-fed A1 --grams 1")),
+      1,
+      "can't save",
+    )
   })
 }
 

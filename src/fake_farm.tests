@@ -50,7 +50,7 @@ pub type Probe =
   | hangs
 
 // What a blower does with a pen's pulses. All but `jammed` send the pellets.
-pub type Pipe = clear | slow | jammed | hangs_up | reports_an_error | never_answers
+pub type Pipe = clear | instant | slow | jammed | hangs_up | reports_an_error | never_answers
 
 pub data Blown { pen: Text, grams: Int, at: Moment, had_oxygen: Bool, is_confirmed: Bool }
 
@@ -111,10 +111,15 @@ fn FakeFarm.answer_pulse(edit self, request: PeerRequest) -> FakeResponse {
   }
 
   // A pulse that's slow or goes wrong takes nearly all the time that it's allowed.
-  duration = if pipe is :clear { pulse_time } else { (@setup.pulse_timeout else 30s) - 1s }
+  duration = match pipe {
+    :clear => pulse_time
+    :instant => 0s
+    else => (@setup.pulse_timeout else 30s) - 1s
+  }
+
   @busy_until[request.peer] = now + duration
   had_oxygen = @safe_until.get(pen) is some(end) and request.at <= end + time_in_transit
-  is_confirmed = pipe is :clear | :slow
+  is_confirmed = pipe is :clear | :instant | :slow
   @blown.push(Blown { pen, grams, at: request.at, had_oxygen, is_confirmed })
 
   local = tzdata.load(@setup.time_zone) else panic("no such zone")
@@ -129,7 +134,7 @@ fn FakeFarm.answer_pulse(edit self, request: PeerRequest) -> FakeResponse {
     :hangs_up => FakeResponse { status: 0 }
     :reports_an_error => FakeResponse { status: 500 }
     :never_answers => FakeResponse { delay_ms: 1h.ms() }
-    :clear | :slow | :jammed => FakeResponse { delay_ms: duration.ms() }
+    :clear | :instant | :slow | :jammed => FakeResponse { delay_ms: duration.ms() }
   }
 }
 

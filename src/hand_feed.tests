@@ -1,6 +1,8 @@
 // Scenes in which pens have been fed by hand.
 import server/scenarios { Peers, move_clock, remove_file, wait, write_file }
-import ./fake_farm { FakeFarm, give, start_feeding, stop_feeding, wait_until, with_farm }
+import ./fake_farm {
+  FakeFarm, PenSetup, Setup, give, set_clock, start_feeding, stop_feeding, wait_until, with_farm,
+}
 
 with scenarios, Peers = FakeFarm {}
 
@@ -59,5 +61,66 @@ test "damaged hand feed makes the count unknown, and stops its own pen until it'
     wait_until("09:05")
     expect pulses("A") == whole_meal
     stop_feeding(second)
+  })
+}
+
+// A long wait passes in jumps, so this one slows down for the 10 minutes after `clock_time`.
+fn run_past(clock_time: Str) {
+  wait_until(clock_time)
+  wait(10m)
+}
+
+test "feed that's given while a pipe is jammed counts toward that meal, and later feed toward the day" {
+  pen = PenSetup {
+    name: "A1",
+    blower: "north",
+    meal_times: ["08:00", "16:00"],
+    pulse_grams: 100,
+    daily_ration: 1000,
+  }
+
+  Peers.setup = Setup { meal_window: 1h, pens: [pen] }
+  with_farm(Peers.setup, () => {
+    set_clock("2027-01-06T07:00:00Z")
+    Peers.pipes["A1"] = :jammed
+    process = start_feeding()
+    run_past("08:00")
+    expect give("--hand-fed A1 --grams 150").exit_code == 0
+    wait_until("08:30")
+    Peers.pipes["A1"] = :instant
+    wait(10m)
+    expect pulses("A1") == [100, 100, 100, 50]
+
+    wait_until("12:00")
+    expect give("--hand-fed A1 --grams 220").stdout == "A1: 720 g of 1000 g (370 g by hand) today\n"
+    run_past("16:00")
+    expect pulses("A1")[4..] == [100, 100, 80]
+    wait_until("17:30")
+    expect give("--hold A1").exit_code == 0
+    wait_until("18:00")
+    stop_feeding(process)
+
+    log = process.stderr()
+    expect log.count("g short") == 1 and log.contains("the meal at 16:00:00 ended 220 g short")
+    expect process.stdout()
+      == "A1: 630 g in this run, 1000 g of 1000 g (370 g by hand) on 2027-01-06, held\n"
+  })
+}
+
+test "feed that's recorded during a pulse is kept, and is in the report though the pen has no more turns" {
+  with_farm(() => {
+    Peers.pipes["A"] = :slow
+    Peers.probes["B"] = :reads(4.0)
+    process = start_feeding()
+    wait_until("09:01:02")
+    expect give("--hand-fed A --grams 200").stdout
+      == "A: 700 g of 2400 g (500 g unconfirmed, 200 g by hand) today\n"
+    expect give("--hand-fed B --grams 30").exit_code == 0
+    stop_feeding(process)
+    expect process.stdout().starts_with("""
+      A: 500 g in this run, 700 g of 2400 g (200 g by hand) on 2027-03-01
+      B: 0 g in this run, 30 g of 2400 g (30 g by hand) on 2027-03-01
+
+      """)
   })
 }

@@ -136,12 +136,28 @@ pub fn Ledger.lock_pen(self, pen: Str, wait: Duration) -> io.Lock {
 
 // ## Hand feed
 
+pub type TooMuchByHand {}
+
+pub TooMuchByHand is Shown {
+  fn text(self) -> LogLine { "the day's hand feed would be more than can be counted" }
+}
+
 pub fn Ledger.load_hand_feed(self, pen: Str, date: Date) -> Tally {
   @read_file(hand_file_name(pen, date))
 }
 
 pub fn Ledger.load_count(self, pen: Str, date: Date) -> Count {
   Count { pulses: @load(pen, date), by_hand: @load_hand_feed(pen, date) }
+}
+
+// Returns the day's count with the entry. Once it has, every pulse that starts allows for the
+// entry, and that survives a power cut.
+pub fn Ledger.add_hand_feed(self, pen: Str, date: Date, entry: Tally) -> Count {
+  _pen_lock = @lock_pen(pen, command_wait)
+  earlier = @load_count(pen, date)
+  by_hand = earlier.by_hand.plus(entry) else fail TooMuchByHand {}
+  @write_file(hand_file_name(pen, date), by_hand)
+  Count { ..earlier, by_hand }
 }
 
 fn hand_file_name(pen: Str, date: Date) -> Text { "{date}.{pen.lower_ascii()}.hand.json" }

@@ -15,6 +15,7 @@ import ./farm { Farm, FarmFile, Pen }
 import ./feeder
 import ./ledger { Ledger }
 import ./monitor
+import ./ration { Portion }
 import ./report
 
 // No pulse can get around the claims of `feed_pulse`.
@@ -33,12 +34,14 @@ claim never uses files except [
   Ledger.save,
   Ledger.hold,
   Ledger.release,
+  Ledger.add_hand_feed,
   Ledger.lock_pen,
 ]
 
 claim never uses Ledger.save except [feeder.feed_pulse]
 claim never uses Ledger.hold except [commands.run]
 claim never uses Ledger.release except [commands.run]
+claim never uses Ledger.add_hand_feed except [commands.run]
 
 // Readings come from the probes alone.
 claim never uses monitor.Readings.note except [monitor.poll]
@@ -48,19 +51,24 @@ const time_to_finish = 30s
 
 // Feeds a fish farm's pens until it's stopped, and then reports what each received.
 data Options {
-  farm: cli.File,         // the JSON file that lists the blowers and their pens
-  ledger: cli.File,       // where to keep count of each day's feed
-  hold: cli.AnyText?,     // just stop this pen's pulses, until it's released
-  release: cli.AnyText?,  // just end this pen's hold
-  status: Bool,           // just print what each pen has had today
-  date: Date?,            // with --status, the day to print instead
-} where date is none or status, "--date only goes with --status"
+  farm: cli.File,          // the JSON file that lists the blowers and their pens
+  ledger: cli.File,        // where to keep count of each day's feed
+  hold: cli.AnyText?,      // just stop this pen's pulses, until it's released
+  release: cli.AnyText?,   // just end this pen's hold
+  hand_fed: cli.AnyText?,  // just record feed that this pen has been given by hand
+  grams: Portion?,         // with --hand-fed, how much that was
+  status: Bool,            // just print what each pen has had today
+  date: Date?,             // with --status, the day to print instead
+}
+  where date is none or status, "--date only goes with --status",
+    (hand_fed is none) == (grams is none), "--hand-fed and --grams go together"
 
 Options is cli.Cli {
   farm as "FARM",
   ledger as "--ledger FOLDER",
   hold as "--hold PEN",
   release as "--release PEN",
+  hand_fed as "--hand-fed PEN",
   date as "--date YYYY-MM-DD"
 }
 
@@ -69,6 +77,10 @@ fn Options.command(self, plan: Farm) -> Command? {
   var asked = List<Command>()
   if @hold is some(name) { asked.push(:hold(find_pen(name, plan))) }
   if @release is some(name) { asked.push(:release(find_pen(name, plan))) }
+  if @hand_fed is some(name) and @grams is some(grams) {
+    asked.push(:hand_fed(find_pen(name, plan), grams))
+  }
+
   if @status { asked.push(:status(@date)) }
   if asked.size > 1 {
     fail cli.invalid("penfeed", "only one command can be given at a time")

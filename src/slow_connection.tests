@@ -98,6 +98,16 @@ test "so does a hold" {
   })
 }
 
+test "so does hand feed that leaves no room for it, and a smaller pulse follows" {
+  (grams, wanted) = each((700, "[500]"), (701, "[499]"), (1200, "[]"))
+  while_connecting(process => {
+    expect give("--hand-fed C --grams {grams}").exit_code == 0
+    wait(1m)
+    stop_feeding(process)
+    expect "{Peers.pulses("C")}" == wanted and saved_tally("C").fed_grams == 1200 - grams
+  })
+}
+
 test "a pulse that's connecting when the signal comes is neither sent nor counted" {
   while_connecting(process => {
     stop_feeding(process)
