@@ -1,8 +1,10 @@
-// Scenes in which commands overlap with each other, or with the start of a pulse.
+// Scenes in which commands overlap with each other, or with a run.
 import io
-import server/scenarios { Peers, main_host, start_command, wait }
+import sim
+import tasks
+import server/scenarios { Peers, check_concurrent, main_host, power_loss, start_command, wait }
 import ./fake_farm {
-  FakeFarm, farm_time, give, saved_tally, start_feeding, stop_feeding, wait_until, with_farm,
+  FakeFarm, Pipe, farm_time, give, saved_tally, start_feeding, stop_feeding, wait_until, with_farm,
 }
 
 with scenarios, Peers = FakeFarm {}
@@ -54,5 +56,144 @@ test "a command that's stuck stops no run from starting, and holds up only its o
 
     wait_until("09:03")
     expect pulses("A") == whole_meal
+  })
+}
+
+test "hand feed that can't have its turn ends with 1, and isn't recorded" {
+  with_farm(() => {
+    with_a_locked(() => {
+      entry = start_command("farm.json --ledger ledger --hand-fed A --grams 5")
+      expect entry.wait_for_exit(31s) == 1 and entry.stdout() == ""
+      expect give("--status").stdout.starts_with("A: 0 g of 2400 g today\n")
+    })
+  })
+}
+
+test "two changes at once act as one after the other" {
+  (first, second) = each(
+    ("--hand-fed A --grams 1", "--hand-fed a --grams 20"),
+    ("--hand-fed A --grams 1", "--hold A"),
+    ("--hold A", "--hold A"),
+    ("--hold A", "--release A"),
+    ("--release A", "--hold A"),
+  )
+
+  with_farm(() => {
+    main_host().run_function(() => io.make_folders("ledger"))
+    check_concurrent(
+      "farm.json --ledger ledger {first}",
+      "farm.json --ledger ledger {second}",
+      reads: ["farm.json --ledger ledger --status"],
+    )
+  })
+}
+
+test "a run starts, whatever a command is in the middle of" {
+  set_time_limit(300s)
+  command = each("--status", "--hold A", "--hand-fed A --grams 1")
+  with_farm(() => {
+    main_host().run_function(() => io.make_folders("ledger"))
+    (result, process) =
+      simulate(only: [], () => tasks.all(() => give(command), () => start_feeding()))
+    wait(10s)
+    expect result.exit_code == 0
+    stop_feeding(process)
+  })
+}
+
+// Hand feed, and when its command had succeeded.
+data Entry { grams: Int, at: Moment }
+
+fn feed_by_hand(grams: Int) -> Entry {
+  expect give("--hand-fed A --grams {grams}").exit_code == 0
+  Entry { grams, at: farm_time() }
+}
+
+// No pulse has taken pen A past its meal, with the feed that had been recorded before it.
+fn expect_room_for_each_pulse(entries: [Entry]) {
+  var sent = 0
+  for pulse in Peers.blown.filter(pulse => pulse.pen == "A") {
+    sent += pulse.grams
+    expect sent + entries.sum(entry => if entry.at < pulse.at { entry.grams } else { 0 }) <= 1200
+  }
+}
+
+test "however several entries and a run's pulses overlap, each is counted once" {
+  set_time_limit(300s)
+  with_farm(() => {
+    Peers.pipes["A"] = :instant
+    Peers.probes["B"] = :reads(4.0)
+    process = start_feeding()
+    wait_until("09:01:00")
+    entries = simulate(only: [], () => {
+      sim.set_max_delay(2s)
+      tasks.map([1, 20, 300], grams => feed_by_hand(grams))
+    })
+
+    wait(1m)
+    stop_feeding(process)
+    expect_room_for_each_pulse(entries)
+    sent = pulses("A").sum()
+    expect sent + 321 >= 1200
+      and process.stdout().starts_with(
+        "A: {sent} g in this run, {sent + 321} g of 2400 g (321 g by hand) on 2027-03-01\n"
+      )
+  })
+}
+
+type Tenths = Int where 1 <= it <= 100
+type Handful = Int where 1 <= it <= 600
+type Event = hold | release | hand_feed(Handful) | pipe_becomes(Pipe) | restart | kill | power_cut
+type Story = List<(Tenths, Event)> where it.size <= 8
+
+test "through any commands, crashes and restarts, no pulse passes a hold or ignores hand feed" (
+  story: Story,
+) {
+  set_time_limit(300s)
+  Peers.setup.pulse_timeout = 6s
+  Peers.setup.pens[0].pulse_grams = 200
+  with_farm(Peers.setup, () => {
+    var process = start_feeding(), entries = List<Entry>()
+    var pulses_at_hold: Int? = none
+    wait_until("09:00:58")
+    for (tenths, event) in story {
+      wait(100ms * tenths)
+      expect pulses("A").size == (pulses_at_hold else pulses("A").size)
+      match event {
+        :hold => {
+          expect give("--hold A").exit_code == 0
+          pulses_at_hold = pulses("A").size
+        }
+        :release => {
+          expect give("--release A").exit_code == 0
+          pulses_at_hold = none
+        }
+        :hand_feed(grams) => entries.push(feed_by_hand(grams))
+        :pipe_becomes(pipe) => Peers.pipes["A"] = pipe
+        :restart => stop_feeding(process)
+        :kill => process.signal(:kill)
+        :power_cut => power_loss()
+      }
+
+      if event is :restart | :kill | :power_cut { process = start_feeding() }
+    }
+
+    Peers.pipes.clear()
+    wait_until("09:05")
+    stop_feeding(process)
+    expect pulses("A").size == (pulses_at_hold else pulses("A").size)
+    expect_room_for_each_pulse(entries)
+
+    // A crash can come between counting a pulse and sending it.
+    (counted, by_hand) = (saved_tally("A").fed_grams, entries.sum(entry => entry.grams))
+    crashes = story.count(((_, event)) => event is :kill | :power_cut)
+    expect 0 <= counted - pulses("A").sum() <= 200 * crashes
+    expect pulses_at_hold is not none or counted + by_hand >= 1200
+    expect saved_tally("B").fed_grams == 1200
+
+    line = give("--status").stdout.lines()[0]
+    expect line.starts_with("A: {counted + by_hand} g of 2400 g")
+    expect by_hand == 0 or line.contains("{by_hand} g by hand)")
+    expect line.ends_with(", held") == (pulses_at_hold is not none)
   })
 }

@@ -3,7 +3,9 @@
 import net
 import tasks
 import tls { Tls }
-import server/scenarios { HostProcess, Peers, move_clock, peer_address, wait }
+import server/scenarios {
+  HostProcess, Peers, move_clock, peer_address, set_disk_fault, start_command, wait,
+}
 import ./fake_farm { FakeFarm, Setup, give, saved_tally, start_feeding, stop_feeding, wait_until }
 import ./main
 
@@ -105,6 +107,23 @@ test "so does hand feed that leaves no room for it, and a smaller pulse follows"
     wait(1m)
     stop_feeding(process)
     expect "{Peers.pulses("C")}" == wanted and saved_tally("C").fed_grams == 1200 - grams
+  })
+}
+
+test "a hold that comes too late to stop a pulse doesn't succeed until that has started" {
+  while_connecting(process => {
+    // The last check reads this file after it has found no hold.
+    expect give("--hand-fed C --grams 1").exit_code == 0
+    set_disk_fault(:stalled("ledger/2027-03-01.c.hand.json"))
+    wait(10s)
+    hold = start_command("farm.json --ledger ledger --hold C")
+    wait(5s)
+    expect hold.exit_code() is none and Peers.pulses("C") == []
+    set_disk_fault(:ok)
+    expect hold.wait_for_exit(1s) == 0 and Peers.pulses("C") == [500]
+    wait(1m)
+    expect Peers.pulses("C") == [500]
+    stop_feeding(process)
   })
 }
 
