@@ -10,6 +10,10 @@ pub type Command = hold(Pen) | release(Pen) | hand_fed(Pen, Portion) | status(Da
 
 // Returns the exit code.
 pub fn run(command: Command, plan: Farm, folder: Path) -> u8 {
+  // No command contacts a device, or takes the lock that a run needs to start.
+  claim never uses network
+  claim never uses Ledger.open
+
   records = Ledger.visit(folder) catch e {
     return io.report(1, "penfeed: can't open the ledger: {e}")
   }
@@ -39,6 +43,12 @@ pub fn run(command: Command, plan: Farm, folder: Path) -> u8 {
 
 // Returns the pen's status line.
 fn record_hand_feed(pen: Pen, grams: Portion, plan: Farm, records: Ledger) -> Text {
+  // The whole amount is entered, once, for this pen.
+  claim Ledger.add_hand_feed.calls.size == 1
+  claim before Ledger.add_hand_feed(_, name, _, entry) {
+    name == pen.name and entry.fed_grams == grams
+  }
+
   now = Clock.now()
   entry = Tally.by_hand(grams, plan.calendar.serving(pen.meals, now)?.meal.at)
   count = records.add_hand_feed(pen.name, plan.calendar.date(now), entry)
@@ -56,6 +66,8 @@ fn report_failed_save(cause: io.Error) -> u8 {
 }
 
 fn show_status(asked: Date?, plan: Farm, records: Ledger) -> u8 {
+  claim never uses files except [files.read]
+
   date = asked else plan.calendar.date(Clock.now())
   var text = "", exit_code: u8 = 0
   for pen in plan.pens() {

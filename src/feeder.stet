@@ -259,6 +259,16 @@ fn feed_pulse(
     devices.connect called and after devices.connect returned _ { was_cleared(pen, serving, plan) }
   }
 
+  // With the pen's lock taken, it was found not to be held, and its hand feed left room for it.
+  claim before devices.send_pulse(call) {
+    Ledger.lock_pen(pen: pen.name) returned _
+      and after Ledger.lock_pen returned _ {
+        (last Ledger.hold_on(pen: pen.name) returned :released)
+          and last Ledger.load_hand_feed(pen: pen.name, date: serving.date) returned by_hand
+          and call.grams <= room(pen, serving.meal, old tally, by_hand)
+      }
+  }
+
   // At most one pulse is sent, and it stays counted unless it was refused.
   claim devices.send_pulse.calls.size <= 1
   claim every devices.send_pulse(call) returned answer {
@@ -296,12 +306,12 @@ fn feed_pulse(
 
   call = devices.connect(blower, pen.name, grams, plan.pulse_timeout)
 
-  pen_lock = last_check(grams, tally, pen, serving, plan, records) catch e {
+  cleared = last_check(grams, tally, pen, serving, plan, records) catch e {
     save_settled(tally, pen, serving.date, records)
     fail e
   }
 
-  if pen_lock is none {
+  pen_lock = take cleared else {
     save_settled(tally, pen, serving.date, records)
     return none
   }
@@ -340,8 +350,8 @@ fn last_check(
 // The client sends a request's last byte and waits for the answer in one call. So the lock is let
 // go by a second task, which only gets on while this one waits. Its end can't cut the pulse's wait
 // short, since that's shielded.
-fn send_and_unlock(take call: devices.PulseCall, take pen_lock: io.Lock?) -> web.SendResult {
-  var unsent: devices.PulseCall? = call, kept = pen_lock
+fn send_and_unlock(take call: devices.PulseCall, take pen_lock: io.Lock) -> web.SendResult {
+  var unsent: devices.PulseCall? = call, kept: io.Lock? = pen_lock
   tasks.cancel_when_with(
     edit kept,
     () => devices.send_pulse(unsent.take() else panic("this closure runs once")),

@@ -143,6 +143,11 @@ pub TooMuchByHand is Shown {
 }
 
 pub fn Ledger.load_hand_feed(self, pen: Str, date: Date) -> Tally {
+  claim if succeeds {
+    last Ledger.read_file(file: hand_file_name(pen, date)) returned saved
+      and identical(result, saved)
+  }
+
   @read_file(hand_file_name(pen, date))
 }
 
@@ -153,6 +158,18 @@ pub fn Ledger.load_count(self, pen: Str, date: Date) -> Count {
 // Returns the day's count with the entry. Once it has, every pulse that starts allows for the
 // entry, and that survives a power cut.
 pub fn Ledger.add_hand_feed(self, pen: Str, date: Date, entry: Tally) -> Count {
+  // It saves once: this entry, added to the hand feed that it read after taking the pen's lock.
+  claim if succeeds { Ledger.write_file returned _ }
+  claim Ledger.write_file.calls.size <= 1
+  claim before Ledger.write_file(_, name, saved) {
+    name == hand_file_name(pen, date)
+      and Ledger.lock_pen(pen: pen) returned _
+      and after Ledger.lock_pen returned _ {
+        last Ledger.load_hand_feed(pen: pen, date: date) returned earlier
+          and saved.fed_grams == earlier.fed_grams + entry.fed_grams
+      }
+  }
+
   _pen_lock = @lock_pen(pen, command_wait)
   earlier = @load_count(pen, date)
   by_hand = earlier.by_hand.plus(entry) else fail TooMuchByHand {}
@@ -180,12 +197,21 @@ pub fn Hold.is_held(self) -> Bool { self is not :released }
 
 // What's in the file doesn't matter, so no damage to it can release the pen.
 pub fn Ledger.hold_on(self, pen: Str) -> Hold {
+  claim (result is :released) == (io.exists returned false)
+
   has_file = io.exists(@hold_file(pen)) catch e { return :unreadable(e) }
   if has_file { :held } else { :released }
 }
 
 // Once this has returned, no pulse starts, and the hold survives a power cut.
 pub fn Ledger.hold(self, pen: Str) {
+  // It has had the pen's lock, and only after the hold was safely on the disk.
+  claim if succeeds { Ledger.lock_pen(pen: pen) returned _ }
+  claim before Ledger.lock_pen(_, _, _) {
+    io.save_new returned _
+      or (io.save_new failed io.Error { reason: :exists, .. } and io.sync_parent returned _)
+  }
+
   file = @hold_file(pen)
 
   // The command that made the file may have been killed before it was synced.
