@@ -2,9 +2,11 @@
 """Runs the built program, $PROGRAM, on a large farm, with real sockets, files and signals.
 
 The first run is killed in the middle of a meal, and the second finishes it. The third has the
-pens' names in capitals, and years of files in its ledger.
+pens' names in capitals, and years of files in its ledger. The fourth has a larger ration, and
+staff give many commands at once while it starts and feeds.
 """
 import collections
+import concurrent.futures
 import datetime
 import http.server
 import json
@@ -60,11 +62,11 @@ class Server(http.server.ThreadingHTTPServer):
     request_queue_size = 1024
 
 
-def write_farm(url, spell=str):
+def write_farm(url, spell=str, ration=RATION):
     def pen(name):
         return {
             "name": spell(name), "probe_url": f"{url}/{name}", "meal_times": ["00:00"],
-            "pulse_grams": 500, "daily_ration_grams": RATION,
+            "pulse_grams": 500, "daily_ration_grams": ration,
             "min_oxygen_mg_per_l": 6.5, "max_reading_age_seconds": 60,
         }
 
@@ -106,6 +108,13 @@ def run_until(is_done, stop):
         process.kill()
 
 
+def give(*options):
+    command = [os.environ["PROGRAM"], "farm.json", "--ledger", "ledger", *options]
+    result = subprocess.run(command, capture_output=True, text=True, timeout=60)
+    assert result.returncode == 0, result
+    return result.stdout
+
+
 server = Server(("127.0.0.1", int(os.environ["PORT"])), Devices)
 threading.Thread(target=server.serve_forever, daemon=True).start()
 write_farm(f"http://127.0.0.1:{server.server_port}")
@@ -142,3 +151,44 @@ assert code == 0 and list(lines) == [pen.upper() for pen in PENS], code
 for pen in fed_pens:
     assert received[pen] + received[pen.upper()] <= RATION, pen
     assert f", {RATION} g of {RATION} g" in lines[pen.upper()], lines[pen.upper()]
+
+LARGE_RATION, HELD_PEN, HAND_PEN, ENTRIES = 5 * RATION, PENS[0], PENS[2], 24
+write_farm(f"http://127.0.0.1:{server.server_port}", ration=LARGE_RATION)
+
+
+def status():
+    return dict(line.split(": ") for line in give("--status").splitlines())
+
+
+def hold_midway():
+    """Returns the pen's count when its hold had succeeded."""
+    deadline = time.monotonic() + 60
+    while received[HELD_PEN] <= RATION:
+        assert time.monotonic() < deadline
+        time.sleep(0.01)
+    assert give("--hold", HELD_PEN.upper()) == f"{HELD_PEN}: held\n"
+    return int(status()[HELD_PEN].split()[0])
+
+
+def is_done():
+    if not all(job.done() for job in [hold, *entries]):
+        return False
+    lines = status()
+    return all(int(lines[pen].split()[0]) >= LARGE_RATION for pen in fed_pens if pen != HELD_PEN)
+
+
+with concurrent.futures.ThreadPoolExecutor(9) as pool:
+    hold = pool.submit(hold_midway)
+    entries = [pool.submit(give, "--hand-fed", HAND_PEN, "--grams", "7") for _ in range(ENTRIES)]
+    report, code = run_until(is_done, subprocess.Popen.terminate)
+
+# Each entry saw all of those before it.
+by_hand = [int(entry.result().split(" g by hand")[0].split()[-1].lstrip("(")) for entry in entries]
+assert sorted(by_hand) == [7 * count for count in range(1, ENTRIES + 1)], by_hand
+
+lines = dict(line.split(": ") for line in report.splitlines())
+assert code == 0 and not overlaps and list(status()) == PENS, (code, overlaps)
+assert f"{7 * ENTRIES} g by hand) on" in lines[HAND_PEN], lines[HAND_PEN]
+assert lines[HELD_PEN].endswith(", held") and received[HELD_PEN] <= hold.result(), lines[HELD_PEN]
+for pen in fed_pens:
+    assert received[pen] + received[pen.upper()] <= LARGE_RATION, pen
