@@ -240,6 +240,7 @@ table Slip        | options: Str                                   | reason: Str
   two_amounts     | "--hand-fed A1 --grams 1 --grams 2"            | "twice"
   dated_feed      | "--hand-fed A1 --grams 1 --date 2027-01-05"    | "--date"
   feed_and_hold   | "--hand-fed A1 --grams 1 --hold A1"            | "one command"
+  two_statuses    | "--status --status"                            | "one command"
 }
 
 test "a slip in the options is named, and changes nothing" {
