@@ -74,7 +74,7 @@ None.
   isn't saved.
 - A count is unknown if its pulses or its hand feed can't be read. Its line still ends in `, held`
   if the pen is. A hold that can't be read is explained on standard error, and isn't a failure.
-- A command that's given an option twice exits with 2.
+- A command that's given any option twice exits with 2.
 - A hold or hand feed waits up to 30 s for other commands on its pen, and for a pulse that's just
   starting, and then fails. The pen then stays held, but the feed isn't recorded. A pulse waits up to
   1 s for a command, and then counts it as trouble with the ledger.

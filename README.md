@@ -1,7 +1,8 @@
 # penfeed
 
 Feeds a fish farm's pens through shared blowers. It pauses a pen whose oxygen reading is low or too
-old, and never takes one past its daily ration.
+old, and never takes one past its daily ration. Staff can hold a pen, record hand feed and see the
+counts while it runs.
 
 ## Running it
 
@@ -11,31 +12,61 @@ devices:
     python3 demo/devices.py &
     out/penfeed demo/farm.json --ledger data
 
-It logs pulses, pauses and short meals to standard error. Press Ctrl-C after 15 seconds. It starts
+It logs pulses, pauses, holds and short meals to standard error. Press Ctrl-C after 15 seconds. It starts
 nothing new, waits for the running pulses and prints a report:
 
     A1: 1200 g in this run, 1200 g of 2400 g on 2027-01-06
     A2: 800 g in this run, 800 g of 1600 g on 2027-01-06
 
 SIGTERM and SIGHUP do the same. Doubtful feed is included, and shown as in `1200 g (500 g
-unconfirmed)`. The exit code is then 0, or 1 if the report is lost or incomplete. It won't start
-with a bad option or farm file (2), or a ledger that's in use or can't be opened (1).
+unconfirmed)`. The day's count has hand feed and holds as the status does. The exit code is then 0,
+or 1 if the report is lost or incomplete. It won't start with a bad option or farm file (2), or a
+ledger that's in use or can't be opened (1).
 
 The ledger is a folder with a small file for each pen and day. **Always use the same one,** since
 it's how a restart knows what has been fed. Names that differ only in case, as `A1` and `a1` do, are
 one pen. Its count is the sum of the day's files under all of them, so keep each of today's files.
-Those of past days may be deleted, which makes a start quicker.
+Those of past days may be deleted, which makes a start or a command quicker. Their names begin with
+their date. Leave the others alone: **deleting `a1.hold` releases that pen.**
 
 Keep the ledger on a local disk, and don't send the log to a pipe that nobody reads, since a wait for
 either holds up every pen. The hard limit on open files should be well above the number of pens and
 blowers, or probes that hang can use them all up.
 
+## Commands for staff
+
+Each goes after `penfeed FARM --ledger FOLDER`. They work with or without a run, several at once, and
+contact no device. A pen can be named in any case. Whoever changes a pen has to be allowed to write
+in the ledger.
+
+| Command | |
+|-|-|
+| `--hold A1` | Once it has printed `A1: held`, no pulse starts for that pen. **One that has started runs to its end,** which can take the whole pulse timeout |
+| `--release A1` | Ends the hold, as nothing else does. The pen gets what's left of the meal being served |
+| `--hand-fed A1 --grams 200` | Records feed that has been given. It counts toward today's ration and any open meal. Going past the ration brings a warning |
+| `--status` | Prints each pen's count for today, and changes nothing |
+| `--status --date 2027-01-05` | The same for that day, with no ration or hold |
+
+    A1: 400 g of 500 g (100 g unconfirmed, 200 g by hand) today, held
+    B7: 0 g of 800 g today
+
+The total includes what's in brackets. A pulse that's still running shows as unconfirmed.
+
+The exit code is 2 for a bad option or an unknown pen. It's 1 if the ledger isn't there, a change
+can't be saved or a count can't be read. A failing disk may have taken the change even so, so look at
+`--status` before you enter feed again. To undo a wrong entry, delete that day's hand feed for the
+pen, as in `2027-01-06.a1.hand.json`, and enter the right total.
+
 ## Limits to know of
 
+- **A renamed pen leaves its hold behind,** and so is fed, unless only the case of its name has
+  changed. Hold it under its new name before you start a run with that, and keep holding the old
+  name until the old run has stopped.
+- **A run of an earlier version ignores holds and hand feed.** Restart it before you rely on them.
 - **A renamed pen starts a new count,** and so can get a second ration that day, unless only the case
   of its name has changed. Rename it between one day's last meal and the next day's first.
 - **A wrong date on the machine brings that day's ration,** even if the pen has had today's.
-- **A blower that acts late can feed a paused pen.** Requests carry no deadline, so a blower that has
+- **A blower that acts late can feed a paused or held pen.** Requests carry no deadline, so a blower that has
   stalled must drop its old ones.
 - **A hung disk means no report.** If the ledger's disk never answers, all feeding stops too.
 - **Two host names for one blower are taken for two blowers,** so it could be asked to serve two pens
@@ -84,7 +115,8 @@ Each rule is proved as far as it says here. The proofs don't show that any pulse
 
 **The ration**
 - A pulse is only sent after a successful save of a count which includes it and is within the pen's
-  ration. It's of the manager's size, unless a smaller one finishes the meal or the ration.
+  ration. It's of the manager's size, unless a smaller one finishes the meal or the ration, with the
+  hand feed that had been read.
 - That count is this pen's, for the meal's day: it was loaded for them, and only this pen's pulses
   have changed it since. No save goes to another pen or day, or drops feed that counts.
 - A pulse stays counted unless it never left or the blower answered 4xx. Its request is made once.
@@ -105,6 +137,21 @@ Each rule is proved as far as it says here. The proofs don't show that any pulse
 - The meal that's being served is the one that began last today, while its window is open.
 - Only tested: polling the probes, reading and dating their replies, turning the farm's clock times
   into moments and dates, noticing a signal, and that the pulse follows those checks at once.
+
+**Holds and hand feed**
+- Before each pulse, the run took the pen's lock. After that it found that the pen has no hold file,
+  and read hand feed that leaves room for the pulse in both its meal and its ration. A hold file
+  that can't be looked for isn't taken for a missing one.
+- A hold only succeeds once its file has been saved, or found and synced, and it has then had that
+  lock.
+- An entry is only saved after taking that lock, and once. The total that's saved is its whole amount
+  plus the hand feed that was read after that.
+- A run never changes a hold or records hand feed. No command contacts a device, saves a count of
+  pulses or takes the run's lock on the ledger, and the status changes no file.
+- Only tested: that the lock keeps others out, and is kept until a pulse has left or an entry is
+  saved, that a command and a run use the same files, which pen, day and meal an entry goes to, and
+  that both outlast a power cut. So overlaps and crashes rest on tests too, as do releases, the
+  commands' options and what they print.
 
 **One pen at a time**
 - A pulse goes to the blower that lists its pen, and each listed blower is worked by one task.
@@ -138,7 +185,7 @@ and that a pulse is only confirmed or taken back if it was counted.
 The tests run the whole program against simulated blowers, probes and clocks, with lost calls,
 failing disks and power cuts, and compare its reports with what the blowers sent. Some give each pen
 different settings, or the farm another timeout, another time zone, a change of the clocks or slow
-handshakes. Others change a pen's name between runs.
-test/real_farm.py runs it on 200 pens with real sockets and signals.
+handshakes. Others change a pen's name between runs, or give commands at once and at the worst
+moments. test/real_farm.py runs it and its commands on 200 pens, with real sockets and signals.
 
 NOTES.md has the smaller rules.
