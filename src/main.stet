@@ -57,10 +57,10 @@ data Options {
   release: cli.AnyText?,   // just end this pen's hold
   hand_fed: cli.AnyText?,  // just record feed that this pen has been given by hand
   grams: Portion?,         // with --hand-fed, how much that was
-  status: List<Bool>,      // just print what each pen has had today
+  status: Bool,            // just print what each pen has had today
   date: Date?,             // with --status, the day to print instead
 }
-  where date is none or not status.is_empty(), "--date only goes with --status",
+  where date is none or status, "--date only goes with --status",
     (hand_fed is none) == (grams is none), "--hand-fed and --grams go together"
 
 Options is cli.Cli {
@@ -81,8 +81,8 @@ fn Options.command(self, plan: Farm) -> Command? {
     asked.push(:hand_fed(find_pen(name, plan), grams))
   }
 
-  for _ in @status { asked.push(:status(@date)) }
-  if asked.size > 1 {
+  if @status { asked.push(:status(@date)) }
+  if asked.size > 1 or Env.args().count(word => word == "--status") > 1 {
     fail cli.invalid("penfeed", "only one command can be given at a time")
   }
 
