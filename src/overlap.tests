@@ -2,6 +2,7 @@
 import io
 import sim
 import tasks
+import time
 import server/scenarios { Peers, check_concurrent, main_host, power_loss, start_command, wait }
 import ./fake_farm {
   FakeFarm, Pipe, farm_time, give, saved_tally, start_feeding, stop_feeding, wait_until, with_farm,
@@ -102,19 +103,27 @@ test "a run starts, whatever a command is in the middle of" {
 }
 
 // Hand feed, and when its command had succeeded.
-data Entry { grams: Int, at: Moment }
+data Entry { grams: Int, at: Moment, is_in_meal: Bool }
 
 fn feed_by_hand(grams: Int) -> Entry {
+  is_in_meal = farm_time() >= (time.parse("2027-03-01T09:01:00Z") else panic("a bad time"))
   expect give("--hand-fed A --grams {grams}").exit_code == 0
-  Entry { grams, at: farm_time() }
+  Entry { grams, at: farm_time(), is_in_meal }
 }
 
-// No pulse has taken pen A past its meal, with the feed that had been recorded before it.
+// What the meal and the ration lack, with these entries and no pulses.
+fn room_beside(entries: [Entry]) -> Int {
+  in_meal = entries.sum(entry => if entry.is_in_meal { entry.grams } else { 0 })
+  min(1200 - in_meal, 2400 - entries.sum(entry => entry.grams))
+}
+
+// No pulse has taken pen A past its meal or its ration, with the feed that had been recorded before
+// it.
 fn expect_room_for_each_pulse(entries: [Entry]) {
   var sent = 0
   for pulse in Peers.blown.filter(pulse => pulse.pen == "A") {
     sent += pulse.grams
-    expect sent + entries.sum(entry => if entry.at < pulse.at { entry.grams } else { 0 }) <= 1200
+    expect sent <= room_beside(entries.filter(entry => entry.at < pulse.at))
   }
 }
 
@@ -188,7 +197,7 @@ test "through any commands, crashes and restarts, no pulse passes a hold or igno
     (counted, by_hand) = (saved_tally("A").fed_grams, entries.sum(entry => entry.grams))
     crashes = story.count(((_, event)) => event is :kill | :power_cut)
     expect 0 <= counted - pulses("A").sum() <= 200 * crashes
-    expect pulses_at_hold is not none or counted + by_hand >= 1200
+    expect pulses_at_hold is not none or counted >= room_beside(entries)
     expect saved_tally("B").fed_grams == 1200
 
     line = give("--status").stdout.lines()[0]
