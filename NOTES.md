@@ -1,7 +1,10 @@
 # Notes
 
 ## Open questions about the spec
-None.
+- **Should `--take-back` ever take off feed that the blowers sent?** Its ticket refuses only an amount
+  above the day's total. But one above the day's hand feed would uncount pulses, and a run would send
+  that feed again, past the ration. That breaks rules 1 and 3, so it's refused too: it exits with 1
+  and takes nothing back, even if the pulses are unconfirmed.
 
 ## Rules that must always hold
 1. No pulse takes a pen past its daily ration, with recorded hand feed included, whatever is retried,
@@ -16,10 +19,14 @@ None.
 9. A blower always has the whole pulse timeout to confirm a pulse.
 10. From a successful hold until its release, no pulse starts for that pen, whatever crashes or
     restarts. A pen whose hold can't be read is taken as held.
-11. Once hand feed has been recorded, new pulses send only what their meal and the ration still lack.
-12. However commands and a run overlap, no recorded feed is lost or counted twice.
+11. Once hand feed has been recorded or taken back, new pulses send only what their meal and the
+    ration then lack.
+12. However commands and a run overlap, no recorded feed is counted twice, or lost unless it's taken
+    back.
 13. A command ends by itself, contacts no device and never keeps a run from starting. `--status`
     changes nothing.
+14. A take-back that has succeeded counts exactly once, whatever overlaps it, crashes or restarts. It
+    changes no other pen and no other day.
 
 ## Other rules
 - The ration is split evenly among the meals, and missed feed isn't made up.
@@ -68,16 +75,21 @@ None.
   that's undone before then isn't logged. A held pen's meals are logged as short, like any others.
 - Hand feed belongs to the day and the meal in which it's recorded, by the command's farm file. What
   goes past that meal, or is given between meals, comes off the end of the day's ration.
+- A take-back goes by the day and the meal in which it's given, in the same way. What the open meal's
+  hand feed doesn't cover comes off what was entered between meals, and then off the other meals',
+  the most recent first.
+- A meal that has ended, but hasn't been logged when a take-back comes, is judged by the corrected
+  count.
 - A pulse that hand feed has made too large is called off before it starts, and a smaller one follows.
-- The warning about the ration comes whenever an entry leaves the day's total above it.
+- The warning about the ration comes whenever an entry or a take-back leaves the day's total above it.
 - An amount above 2^63 - 1 is a bad one, and an entry that would take a day's hand feed past that
   isn't saved.
 - A count is unknown if its pulses or its hand feed can't be read. Its line still ends in `, held`
   if the pen is. A hold that can't be read is explained on standard error, and isn't a failure.
 - A command that's given any option twice exits with 2.
-- A hold or hand feed waits up to 30 s for other commands on its pen, and for a pulse that's just
-  starting, and then fails. The pen then stays held, but the feed isn't recorded. A pulse waits up to
-  1 s for a command, and then counts it as trouble with the ledger.
+- A hold, hand feed or a take-back waits up to 30 s for other commands on its pen, and for a pulse
+  that's just starting, and then fails. The pen then stays held, but no feed is recorded or taken
+  back. A pulse waits up to 1 s for a command, and then counts it as trouble with the ledger.
 - A command whose line can't be printed exits with 1, and says that any change was made.
 - No report is promised while the ledger's disk hangs.
 - A signal before the farm file and the ledger have been opened ends the program with no report. So
