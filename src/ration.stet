@@ -70,6 +70,30 @@ spec fn is_sum(sum: Tally, one: Tally, other: Tally) -> Bool {
     and every at: TimeOfDay { sum.fed_at(at) == one.fed_at(at) + other.fed_at(at) }
 }
 
+// What's left of this hand feed once `grams` is taken back. That comes off the open meal first,
+// then off what was given between meals, and then off the other meals, the most recent first.
+// Returns none if there isn't that much.
+pub fn Tally.after_take_back(self, grams: Portion, open_meal: TimeOfDay?) -> Tally? {
+  require @covers_its_meals()
+
+  fed_grams = try Grams.of(@fed_grams - grams)
+  in_open_meal = if open_meal is some(at) { max(0, @fed_at(at) - grams) } else { 0 }
+
+  // The other meals keep what they had, as far as the new total goes.
+  var by_meal = Map<TimeOfDay, Grams>(), unassigned: Grams = fed_grams - in_open_meal
+  for at, had in @grams_by_meal {
+    if at == open_meal {
+      by_meal[at] = in_open_meal
+    } else {
+      kept = min(had, unassigned)
+      by_meal[at] = kept
+      unassigned -= kept
+    }
+  }
+
+  Tally { fed_grams, confirmed_grams: fed_grams, grams_by_meal: by_meal }
+}
+
 // What's still to be sent for this meal. It's less than the meal lacks if the ration would run out
 // first, as it may after hand feed, or after the manager has moved a meal or cut the ration.
 pub fn Tally.owed(self, meal: Meal, daily_ration: Portion, by_hand: Tally) -> Grams {

@@ -76,3 +76,59 @@ test "however pulses end, the counts match them" (pulses: List<(FewHours, SmallP
   expect confirmed + unconfirmed <= 25 and tally.covers_its_meals()
   expect json.decode_saved<Tally>(json.encode(tally)) == tally
 }
+
+// ## Taking back hand feed
+
+fn meal_time(hour: FewHours?) -> TimeOfDay? { hour.map(known => meal(known, 0).at) }
+
+// Each entry has the hour of the meal that it was made in, if any.
+fn hand_feed(entries: [(FewHours?, SmallPortion)]) -> Tally {
+  var tally = Tally.new()
+  for (hour, grams) in entries {
+    tally = tally.plus(Tally.by_hand(grams, meal_time(hour))) else panic("the entries are small")
+  }
+
+  tally
+}
+
+test "a take-back comes off the open meal, then feed between meals, then the most recent meal" {
+  entered = hand_feed([(8, 4), (none, 2), (9, 3), (10, 5)])
+  (grams, by_meal) = each(
+    (1, [4, 3, 4]),
+    (5, [4, 3, 0]),
+    (7, [4, 3, 0]),
+    (8, [4, 2, 0]),
+    (11, [3, 0, 0]),
+    (14, [0, 0, 0]),
+  )
+
+  left = entered.after_take_back(grams, meal_time(10)) else panic("there's that much")
+  expect left.fed_grams == 14 - grams
+  expect [8, 9, 10].map(hour => left.fed_at(meal(hour, 0).at)) == by_meal
+  expect entered.after_take_back(15, meal_time(10)) is none
+}
+
+test "a take-back matches removing a gram at a time" (
+  entries: List<(FewHours?, SmallPortion)>,
+  amounts: List<SmallPortion>,
+  open_hour: FewHours?,
+) {
+  in_order = entries.sorted_by(((hour, _)) => hour else 0)
+  var tally = hand_feed(in_order)
+
+  // The meal of each gram that still counts.
+  var counted = in_order.flat_map(((hour, grams)) => List.filled(grams, hour))
+  for grams in amounts {
+    left = tally.after_take_back(grams, meal_time(open_hour))
+    expect (left is none) == (grams > counted.size)
+    tally = left else continue
+    for _ in 0..grams {
+      _ = counted.remove(counted.find(open_hour) else counted.find(none) else (counted.size - 1))
+    }
+
+    expect tally.fed_grams == counted.size and tally.unconfirmed_grams() == 0
+    for hour in 8..=10 {
+      expect tally.fed_at(meal(hour, 0).at) == counted.count(given_at => given_at == hour)
+    }
+  }
+}
