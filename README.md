@@ -1,8 +1,8 @@
 # penfeed
 
 Feeds a fish farm's pens through shared blowers. It pauses a pen whose oxygen reading is low or too
-old, and never takes one past its daily ration. Staff can hold a pen, record hand feed and see the
-counts while it runs.
+old, and never takes one past its daily ration. Staff can hold a pen, record or take back hand feed
+and see the counts while it runs.
 
 ## Running it
 
@@ -44,6 +44,7 @@ in the ledger.
 | `--hold A1` | Once it has printed `A1: held`, no pulse starts for that pen. **One that has started runs to its end,** which can take the whole pulse timeout |
 | `--release A1` | Ends the hold, as nothing else does. The pen gets what's left of the meal being served |
 | `--hand-fed A1 --grams 200` | Records feed that has been given. It counts toward today's ration and any open meal. Going past the ration brings a warning |
+| `--take-back A1 --grams 1800` | Takes hand feed that was entered by mistake off today's count, and prints the pen's status line. It warns if that's still past the ration. A held or paused pen stays so |
 | `--status` | Prints each pen's count for today, and changes nothing |
 | `--status --date 2027-01-05` | The same for that day, with no ration or hold |
 
@@ -52,10 +53,18 @@ in the ledger.
 
 The total includes what's in brackets. A pulse that's still running shows as unconfirmed.
 
+To undo a wrong entry, use `--take-back`. If you entered 2000 g for 200 g, take back 1800 g. It can't
+tell which entry was wrong, so **the amount comes first off what was entered during the meal that's
+open now, and the rest off the remainder of the day.** A run needs no restart, and sends what the
+open meal and the ration now lack. Meals that have ended aren't served or logged again.
+
+**Only hand feed can be taken back.** A pulse stays counted, even if it's unconfirmed, or its feed
+would be sent again, past the ration. So an amount above today's hand feed changes nothing, even if
+it's within the day's total.
+
 The exit code is 2 for a bad option or an unknown pen. It's 1 if the ledger isn't there, a change
-can't be saved or a count can't be read. A failing disk may have taken the change even so, so look at
-`--status` before you enter feed again. To undo a wrong entry, delete that day's hand feed for the
-pen, as in `2027-01-06.a1.hand.json`, and enter the right total.
+can't be saved, a count can't be read or there's too little to take back. A failing disk may have
+taken the change even so, so look at `--status` before you enter or take back feed again.
 
 ## Limits to know of
 

@@ -6,7 +6,12 @@ import ./ledger { Ledger }
 import ./ration { Count, Portion, Tally }
 import ./report
 
-pub type Command = hold(Pen) | release(Pen) | hand_fed(Pen, Portion) | status(Date?)
+pub type Command =
+  | hold(Pen)
+  | release(Pen)
+  | hand_fed(Pen, Portion)
+  | take_back(Pen, Portion)
+  | status(Date?)
 
 // Returns the exit code.
 pub fn run(command: Command, plan: Farm, folder: Path) -> u8 {
@@ -31,6 +36,10 @@ pub fn run(command: Command, plan: Farm, folder: Path) -> u8 {
       if e is io.Error(cause) { return report_failed_save(cause) }
       return io.report(1, "penfeed: the feed wasn't recorded: {e}")
     }
+    :take_back(pen, grams) => take_back(pen, grams, plan, records) catch e {
+      if e is io.Error(cause) { return report_failed_save(cause) }
+      return io.report(1, "penfeed: nothing was taken back: {e}")
+    }
     :status(date) => return show_status(date, plan, records)
   }
 
@@ -52,6 +61,19 @@ fn record_hand_feed(pen: Pen, grams: Portion, plan: Farm, records: Ledger) -> Te
   now = Clock.now()
   entry = Tally.by_hand(grams, plan.calendar.serving(pen.meals, now)?.meal.at)
   count = records.add_hand_feed(pen.name, plan.calendar.date(now), entry)
+  describe_new_count(pen, count, records)
+}
+
+// Returns the pen's status line.
+fn take_back(pen: Pen, grams: Portion, plan: Farm, records: Ledger) -> Text {
+  now = Clock.now()
+  open_meal = plan.calendar.serving(pen.meals, now)?.meal.at
+  count = records.take_back(pen.name, plan.calendar.date(now), grams, open_meal)
+  describe_new_count(pen, count, records)
+}
+
+// Warns if the count is past the ration, and returns the pen's status line.
+fn describe_new_count(pen: Pen, count: Count, records: Ledger) -> Text {
   excess = count.fed_grams() - pen.daily_ration
   if excess > 0 {
     Log.line("{pen.name}: warning: that's {excess} g past its daily ration")

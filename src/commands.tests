@@ -215,6 +215,89 @@ test "an entry is recorded whole or not at all, and outlasts any fault once it h
   })
 }
 
+// ## Taking back
+
+test "a wrong entry is taken back in parts, with a warning while the pen is past its ration" {
+  with_old_ledger(() => {
+    fed = give("--hand-fed A1 --grams 2000")
+    expect fed.exit_code == 0 and fed.stderr.contains("1500 g past its daily ration")
+    expect fed.stdout == "A1: 2000 g of 500 g (2000 g by hand) today\n"
+
+    taken = give("--take-back a1 --grams 1400")
+    expect taken.exit_code == 0 and taken.stderr.contains("100 g past its daily ration")
+    expect taken.stdout == "A1: 600 g of 500 g (600 g by hand) today\n"
+
+    expect_refusal(give("--take-back A1 --grams 601"), 1, "total is 600 g")
+    expect_refusal(give("--take-back Z9 --grams 100"), 2, "Z9")
+    line = "A1: 0 g of 500 g today\n"
+    expect give("--take-back A1 --grams 600") == CommandResult { stdout: line }
+    expect give("--status")
+      == CommandResult { stdout: line + "B7: 0 g of 800 g today\nC2: 0 g of 300 g today\n" }
+  })
+}
+
+test "pulses aren't taken back, confirmed or not, and a refusal changes nothing" {
+  with_old_ledger(() => {
+    write_count("2027-03-01.A1", 300, each(0, 300))
+    _ = give("--hand-fed A1 --grams 100")
+    earlier = disk_contents()
+    for grams in [101, 400, 401, Int.max_value()] {
+      refused = give("--take-back A1 --grams {grams}")
+      expect_refusal(refused, 1, "total is 400 g, and only its 100 g of hand feed")
+      expect disk_contents() == earlier
+    }
+
+    expect give("--take-back A1 --grams 100").stdout.starts_with("A1: 300 g of 500 g")
+  })
+}
+
+test "a take-back leaves the hold, other pens and other days alone, by the farm's own clock" {
+  with_old_ledger(Setup { ..three_pens, time_zone: "Pacific/Auckland" }, () => {
+    set_clock("2027-01-05T23:00:00+13:00")
+    _ = give("--hand-fed A1 --grams 70")
+    set_clock("2027-01-06T07:00:00+13:00")
+    _ = give("--hand-fed B7 --grams 80")
+    expect_refusal(give("--take-back A1 --grams 1"), 1, "total is 0 g")
+
+    _ = give("--hand-fed A1 --grams 300")
+    set_clock("2027-01-06T08:00:00+13:00")
+    _ = give("--hand-fed A1 --grams 20")
+    _ = give("--hold A1")
+    expect give("--take-back A1 --grams 5")
+      == CommandResult { stdout: "A1: 315 g of 500 g (315 g by hand) today, held\n" }
+    expect read_file("ledger/2027-01-06.a1.hand.json")
+      == `{"fed_grams":315,"confirmed_grams":315,"grams_by_meal":{"08:00:00":15}}` + "\n"
+    expect give("--status").stdout.contains(", held\nB7: 80 g of 800 g (80 g by hand) today\n")
+    expect give("--status --date 2027-01-05").stdout.starts_with("A1: 70 g (70 g by hand) on")
+  })
+}
+
+test "nothing is taken back from a count that's damaged or can't be read" {
+  with_old_ledger(() => {
+    _ = give("--hand-fed A1 --grams 100")
+    file = "ledger/2027-03-01.{each("A1", "a1", "a1.hand")}.json"
+    write_file(file, "\{")
+    reason = each("damaged", "can't be read")
+    if reason != "damaged" {
+      remove_file(file)
+      write_file("{file}/stray", "")  // This makes it a folder.
+    }
+
+    earlier = disk_contents()
+    expect_refusal(give("--take-back A1 --grams 1"), 1, reason)
+    expect disk_contents() == earlier
+  })
+}
+
+test "the largest amount is taken back" {
+  with_old_ledger(() => {
+    write_count("2027-03-01.A1", 500, 500)
+    _ = give("--hand-fed A1 --grams 9223372036854775807")
+    expect give("--take-back A1 --grams 9223372036854775807")
+      == CommandResult { stdout: "A1: 500 g of 500 g today\n" }
+  })
+}
+
 // ## Failures
 
 table Slip        | options: Str                                   | reason: Str {
@@ -241,6 +324,14 @@ table Slip        | options: Str                                   | reason: Str
   dated_feed      | "--hand-fed A1 --grams 1 --date 2027-01-05"    | "--date"
   feed_and_hold   | "--hand-fed A1 --grams 1 --hold A1"            | "one command"
   two_statuses    | "--status --status"                            | "one command"
+  back_no_grams   | "--take-back A1"                               | "--grams"
+  back_zero       | "--take-back A1 --grams 0"                     | "at least 1"
+  back_negative   | "--take-back A1 --grams -5"                    | "at least 1"
+  back_half       | "--take-back A1 --grams 1.5"                   | "--grams"
+  back_dated      | "--take-back A1 --grams 1 --date 2027-01-05"   | "--date"
+  back_and_feed   | "--take-back A1 --hand-fed A1 --grams 1"       | "one command"
+  back_and_status | "--take-back A1 --grams 1 --status"            | "one command"
+  two_take_backs  | "--take-back A1 --take-back B7 --grams 1"      | "twice"
 }
 
 test "a slip in the options is named, and changes nothing" {
@@ -257,7 +348,15 @@ test "a ledger that isn't there isn't created" {
     if each(false, true) { write_file("ledger", "not a folder") }
     earlier = disk_contents()
     expect_refusal(
-      give(each("--status", "--hold B7", "--release B7", "--hand-fed B7 --grams 1")),
+      give(
+        each(
+          "--status",
+          "--hold B7",
+          "--release B7",
+          "--hand-fed B7 --grams 1",
+          "--take-back B7 --grams 1",
+        )
+      ),
       1,
       "can't open the ledger",
     )
@@ -268,9 +367,12 @@ test "a ledger that isn't there isn't created" {
 test "a change that can't be saved ends with 1" {
   with_old_ledger(() => {
     _ = give("--hold B7")
+    _ = give("--hand-fed C2 --grams 1")
     set_disk_fault(:error)
     expect_refusal(
-      give(each("--hold A1", "--release B7", "--hand-fed A1 --grams 1")),
+      give(
+        each("--hold A1", "--release B7", "--hand-fed A1 --grams 1", "--take-back C2 --grams 1")
+      ),
       1,
       "can't save",
     )

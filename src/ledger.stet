@@ -13,8 +13,8 @@
 import file_details
 import io
 import json
-import time { Date }
-import ./ration { Count, Tally }
+import time { Date, TimeOfDay }
+import ./ration { Count, Portion, Tally }
 
 pub type Ledger {
   folder: Path,
@@ -173,6 +173,37 @@ pub fn Ledger.add_hand_feed(self, pen: Str, date: Date, entry: Tally) -> Count {
   _pen_lock = @lock_pen(pen, command_wait)
   earlier = @load_count(pen, date)
   by_hand = earlier.by_hand.plus(entry) else fail TooMuchByHand {}
+  @write_file(hand_file_name(pen, date), by_hand)
+  Count { ..earlier, by_hand }
+}
+
+pub type NotTakenBack = unreadable(io.Error) | too_little_by_hand(Count)
+
+pub NotTakenBack is Shown {
+  fn text(self) -> LogLine {
+    match self {
+      :unreadable(cause) => "the count can't be read: {cause}"
+      :too_little_by_hand(count) => {
+        (total, by_hand) = (count.fed_grams(), count.by_hand.fed_grams)
+        "today's total is {total} g, and only its {by_hand} g of hand feed can come off"
+      }
+    }
+  }
+}
+
+// Returns the day's count without `grams` of its hand feed. Once it has, that survives a power cut.
+// A pulse is never taken back, since a run would then send its feed again, past the ration.
+pub fn Ledger.take_back(
+  self,
+  pen: Str,
+  date: Date,
+  grams: Portion,
+  open_meal: TimeOfDay?,
+) -> Count {
+  _pen_lock = @lock_pen(pen, command_wait)
+  earlier = @load_count(pen, date) catch io.Error(cause) { fail NotTakenBack.unreadable(cause) }
+  by_hand = earlier.by_hand.after_take_back(grams, open_meal)
+    else fail NotTakenBack.too_little_by_hand(earlier)
   @write_file(hand_file_name(pen, date), by_hand)
   Count { ..earlier, by_hand }
 }

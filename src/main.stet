@@ -27,7 +27,7 @@ claim never uses feeder.Feeder.take_turn except [dispatch.run]
 claim never uses dispatch.run except [feed_and_report]
 
 // No change to the count of pulses can get around `feed_pulse` either, and only staff change a
-// hold.
+// hold or hand feed.
 claim never uses files except [
   files.read,
   Ledger.open,
@@ -35,6 +35,7 @@ claim never uses files except [
   Ledger.hold,
   Ledger.release,
   Ledger.add_hand_feed,
+  Ledger.take_back,
   Ledger.lock_pen,
 ]
 
@@ -42,6 +43,7 @@ claim never uses Ledger.save except [feeder.feed_pulse]
 claim never uses Ledger.hold except [commands.run]
 claim never uses Ledger.release except [commands.run]
 claim never uses Ledger.add_hand_feed except [commands.run]
+claim never uses Ledger.take_back except [commands.run]
 
 // Readings come from the probes alone.
 claim never uses monitor.Readings.note except [monitor.poll]
@@ -51,17 +53,21 @@ const time_to_finish = 30s
 
 // Feeds a fish farm's pens until it's stopped, and then reports what each received.
 data Options {
-  farm: cli.File,          // the JSON file that lists the blowers and their pens
-  ledger: cli.File,        // where to keep count of each day's feed
-  hold: cli.AnyText?,      // just stop this pen's pulses, until it's released
-  release: cli.AnyText?,   // just end this pen's hold
-  hand_fed: cli.AnyText?,  // just record feed that this pen has been given by hand
-  grams: Portion?,         // with --hand-fed, how much that was
-  status: Bool,            // just print what each pen has had today
-  date: Date?,             // with --status, the day to print instead
+  farm: cli.File,           // the JSON file that lists the blowers and their pens
+  ledger: cli.File,         // where to keep count of each day's feed
+  hold: cli.AnyText?,       // just stop this pen's pulses, until it's released
+  release: cli.AnyText?,    // just end this pen's hold
+  hand_fed: cli.AnyText?,   // just record feed that this pen has been given by hand
+  take_back: cli.AnyText?,  // just take back hand feed that was entered for this pen today
+  grams: Portion?,          // with --hand-fed or --take-back, how much
+  status: Bool,             // just print what each pen has had today
+  date: Date?,              // with --status, the day to print instead
 }
   where date is none or status, "--date only goes with --status",
-    (hand_fed is none) == (grams is none), "--hand-fed and --grams go together"
+    hand_fed is none or grams is not none, "--hand-fed and --grams go together",
+    take_back is none or grams is not none, "--take-back and --grams go together",
+    grams is none or hand_fed is not none or take_back is not none,
+    "--grams only goes with --hand-fed or --take-back"
 
 Options is cli.Cli {
   farm as "FARM",
@@ -69,6 +75,7 @@ Options is cli.Cli {
   hold as "--hold PEN",
   release as "--release PEN",
   hand_fed as "--hand-fed PEN",
+  take_back as "--take-back PEN",
   date as "--date YYYY-MM-DD"
 }
 
@@ -79,6 +86,10 @@ fn Options.command(self, plan: Farm) -> Command? {
   if @release is some(name) { asked.push(:release(find_pen(name, plan))) }
   if @hand_fed is some(name) and @grams is some(grams) {
     asked.push(:hand_fed(find_pen(name, plan), grams))
+  }
+
+  if @take_back is some(name) and @grams is some(grams) {
+    asked.push(:take_back(find_pen(name, plan), grams))
   }
 
   if @status { asked.push(:status(@date)) }
