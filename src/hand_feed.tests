@@ -1,5 +1,5 @@
 // Scenes in which pens have been fed by hand.
-import server/scenarios { Peers, move_clock, remove_file, wait, write_file }
+import server/scenarios { CommandResult, Peers, move_clock, remove_file, wait, write_file }
 import ./fake_farm {
   FakeFarm, PenSetup, Setup, give, set_clock, start_feeding, stop_feeding, wait_until, with_farm,
 }
@@ -70,7 +70,9 @@ fn run_past(clock_time: Str) {
   wait(10m)
 }
 
-test "feed that's given while a pipe is jammed counts toward that meal, and later feed toward the day" {
+// It's 07:00. The only pen, A1, has 500 g at 08:00 and at 16:00, and its pulses are confirmed at
+// once.
+fn with_one_pen(scene: fn()) {
   pen = PenSetup {
     name: "A1",
     blower: "north",
@@ -82,6 +84,13 @@ test "feed that's given while a pipe is jammed counts toward that meal, and late
   Peers.setup = Setup { meal_window: 1h, pens: [pen] }
   with_farm(Peers.setup, () => {
     set_clock("2027-01-06T07:00:00Z")
+    Peers.pipes["A1"] = :instant
+    scene()
+  })
+}
+
+test "feed that's given while a pipe is jammed counts toward that meal, and later feed toward the day" {
+  with_one_pen(() => {
     Peers.pipes["A1"] = :jammed
     process = start_feeding()
     run_past("08:00")
@@ -122,5 +131,94 @@ test "feed that's recorded during a pulse is kept, and is in the report though t
       B: 0 g in this run, 30 g of 2400 g (30 g by hand) on 2027-03-01
 
       """)
+  })
+}
+
+// ## Taking back
+
+test "after a take-back, the same run sends what the ration now lacks" {
+  with_one_pen(() => {
+    process = start_feeding()
+    run_past("08:00")
+    wait_until("12:00")
+    expect give("--hand-fed A1 --grams 2000").exit_code == 0
+    run_past("16:00")
+    wait_until("16:20")
+    expect pulses("A1") == [100, 100, 100, 100, 100]
+    expect give("--take-back A1 --grams 1800")
+      == CommandResult { stdout: "A1: 700 g of 1000 g (200 g by hand) today\n" }
+    wait(10m)
+    wait_until("18:00")
+    stop_feeding(process)
+
+    expect pulses("A1")[5..] == [100, 100, 100]
+    log = process.stderr()
+    expect log.count("g short") == 1 and log.contains("the meal at 16:00:00 ended 200 g short")
+    expect process.stdout()
+      == "A1: 800 g in this run, 1000 g of 1000 g (200 g by hand) on 2027-01-06\n"
+  })
+}
+
+test "a take-back leaves a pen held, and its release brings what the open meal now lacks" {
+  with_one_pen(() => {
+    process = start_feeding()
+    wait_until("07:30")
+    expect give("--hold A1").exit_code == 0
+    run_past("08:00")
+    expect give("--hand-fed A1 --grams 1500").exit_code == 0
+    wait_until("08:20")
+    expect give("--take-back A1 --grams 1350")
+      == CommandResult { stdout: "A1: 150 g of 1000 g (150 g by hand) today, held\n" }
+    wait(10m)
+    expect pulses("A1") == [] and give("--release A1").exit_code == 0
+    wait(10m)
+    expect pulses("A1") == [100, 100, 100, 50]
+    run_past("16:00")
+    wait_until("18:00")
+    stop_feeding(process)
+
+    expect pulses("A1")[4..] == [100, 100, 100, 100, 100]
+    expect not process.stderr().contains("g short")
+    expect process.stdout()
+      == "A1: 850 g in this run, 1000 g of 1000 g (150 g by hand) on 2027-01-06\n"
+  })
+}
+
+test "a meal that has ended isn't served or logged again once its hand feed is taken back" {
+  with_one_pen(() => {
+    Peers.probes["A1"] = :reads(4.0)
+    process = start_feeding()
+    run_past("08:00")
+    expect give("--hand-fed A1 --grams 400").exit_code == 0
+    run_past("09:00")
+    Peers.probes.clear()
+    expect give("--take-back A1 --grams 360").stdout == "A1: 40 g of 1000 g (40 g by hand) today\n"
+    wait(10m)
+    expect pulses("A1") == []
+    run_past("16:00")
+    stop_feeding(process)
+
+    expect pulses("A1") == [100, 100, 100, 100, 100]
+    log = process.stderr()
+    expect log.count("g short") == 1 and log.contains("the meal at 08:00:00 ended 100 g short")
+  })
+}
+
+test "a take-back doesn't end a pause, or bring a meal's pulses a second time" {
+  with_farm(() => {
+    Peers.probes["A"] = :reads(4.0)
+    process = start_feeding()
+    wait_until("09:02")
+    expect give("--hand-fed A --grams 3000").exit_code == 0
+    expect give("--take-back A --grams 2700").exit_code == 0
+    wait(1m)
+    expect pulses("A") == []
+
+    Peers.probes.clear()
+    wait(1m)
+    expect pulses("A") == [500, 400] and give("--take-back A --grams 1200").exit_code == 1
+    wait(1m)
+    stop_feeding(process)
+    expect pulses("A") == [500, 400]
   })
 }
