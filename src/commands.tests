@@ -298,6 +298,19 @@ test "the largest amount is taken back" {
   })
 }
 
+test "a take-back counts once or not at all, and outlasts any fault once it has succeeded" {
+  set_time_limit(300s)
+  with_old_ledger(() => {
+    _ = give("--hand-fed A1 --grams 100")
+    result = simulate(() => give("--take-back A1 --grams 20"))
+    power_loss()
+    status = give("--status").stdout
+    expect status.starts_with("A1: 80 g of 500 g (80 g by hand) today\n")
+      or (result.exit_code != 0
+        and status.starts_with("A1: 100 g of 500 g (100 g by hand) today\n"))
+  })
+}
+
 // ## Failures
 
 table Slip        | options: Str                                   | reason: Str {

@@ -23,6 +23,11 @@ fn with_a_locked(scene: fn()) {
   })
 }
 
+fn start_with_hand_feed(grams: Int) {
+  main_host().run_function(() => io.make_folders("ledger"))
+  expect give("--hand-fed A --grams {grams}").exit_code == 0
+}
+
 test "a hold waits until a pulse that has been cleared has left, but not until it ends" {
   with_farm(() => {
     process = start_feeding()
@@ -89,6 +94,37 @@ test "two changes at once act as one after the other" {
   })
 }
 
+test "a take-back and another change at once act as one after the other" {
+  take_back = "--take-back A --grams 60"
+  (first, second) = each(
+    (take_back, "--take-back a --grams 7"),
+    (take_back, "--take-back a --grams 70"),  // There's only enough for one of them.
+    (take_back, "--hand-fed A --grams 1"),
+    ("--hand-fed A --grams 1", take_back),
+    (take_back, "--hold A"),
+  )
+
+  with_farm(() => {
+    start_with_hand_feed(100)
+    check_concurrent(
+      "farm.json --ledger ledger {first}",
+      "farm.json --ledger ledger {second}",
+      reads: ["farm.json --ledger ledger --status"],
+    )
+  })
+}
+
+test "a take-back that can't have its turn ends with 1, and takes nothing" {
+  with_farm(() => {
+    start_with_hand_feed(100)
+    with_a_locked(() => {
+      take_back = start_command("farm.json --ledger ledger --take-back A --grams 5")
+      expect take_back.wait_for_exit(31s) == 1 and take_back.stdout() == ""
+      expect give("--status").stdout.starts_with("A: 100 g of 2400 g (100 g by hand) today\n")
+    })
+  })
+}
+
 test "a run starts, whatever a command is in the middle of" {
   set_time_limit(300s)
   command = each("--status", "--hold A", "--hand-fed A --grams 1")
@@ -102,13 +138,30 @@ test "a run starts, whatever a command is in the middle of" {
   })
 }
 
-// Hand feed, and when its command had succeeded.
+// Hand feed, and when its command had succeeded. What's taken back is negative, and may be sent
+// from when its command began.
 data Entry { grams: Int, at: Moment, is_in_meal: Bool }
 
+fn has_meal_begun() -> Bool {
+  farm_time() >= (time.parse("2027-03-01T09:01:00Z") else panic("a bad time"))
+}
+
 fn feed_by_hand(grams: Int) -> Entry {
-  is_in_meal = farm_time() >= (time.parse("2027-03-01T09:01:00Z") else panic("a bad time"))
+  is_in_meal = has_meal_begun()
   expect give("--hand-fed A --grams {grams}").exit_code == 0
   Entry { grams, at: farm_time(), is_in_meal }
+}
+
+// It has to succeed exactly when the entries have that much.
+fn try_take_back(grams: Int, edit entries: List<Entry>) {
+  at = farm_time() - 1ms  // A pulse may follow within the same millisecond.
+  is_covered = grams <= entries.sum(entry => entry.grams)
+  expect give("--take-back A --grams {grams}").exit_code == if is_covered { 0 } else { 1 }
+  if not is_covered { return }
+
+  off_meal = min(grams, entries.filter(entry => entry.is_in_meal).sum(entry => entry.grams))
+  entries.push(Entry { grams: -off_meal, at, is_in_meal: true })
+  entries.push(Entry { grams: off_meal - grams, at, is_in_meal: false })
 }
 
 // What the meal and the ration lack, with these entries and no pulses.
@@ -150,9 +203,40 @@ test "however several entries and a run's pulses overlap, each is counted once" 
   })
 }
 
+test "however several take-backs and a run's pulses overlap, each is counted once" {
+  set_time_limit(300s)
+  with_farm(() => {
+    Peers.pipes["A"] = :instant
+    Peers.probes["B"] = :reads(4.0)
+    start_with_hand_feed(2000)
+    process = start_feeding()
+    wait_until("09:01:00")
+    results = simulate(only: [], () => {
+      sim.set_max_delay(2s)
+      tasks.map([1, 20, 300], grams => give("--take-back A --grams {grams}"))
+    })
+
+    wait(1m)
+    stop_feeding(process)
+    expect results.all(result => result.exit_code == 0) and pulses("A").sum() == 721
+    expect process.stdout()
+      .starts_with("A: 721 g in this run, 2400 g of 2400 g (1679 g by hand) on 2027-03-01\n")
+  })
+}
+
 type Tenths = Int where 1 <= it <= 100
 type Handful = Int where 1 <= it <= 600
-type Event = hold | release | hand_feed(Handful) | pipe_becomes(Pipe) | restart | kill | power_cut
+
+type Event =
+  | hold
+  | release
+  | hand_feed(Handful)
+  | take_back(Handful)
+  | pipe_becomes(Pipe)
+  | restart
+  | kill
+  | power_cut
+
 type Story = List<(Tenths, Event)> where it.size <= 8
 
 test "through any commands, crashes and restarts, no pulse passes a hold or ignores hand feed" (
@@ -178,6 +262,7 @@ test "through any commands, crashes and restarts, no pulse passes a hold or igno
           pulses_at_hold = none
         }
         :hand_feed(grams) => entries.push(feed_by_hand(grams))
+        :take_back(grams) => try_take_back(grams, edit entries)
         :pipe_becomes(pipe) => Peers.pipes["A"] = pipe
         :restart => stop_feeding(process)
         :kill => process.signal(:kill)

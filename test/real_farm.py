@@ -155,6 +155,10 @@ for pen in fed_pens:
 LARGE_RATION, HELD_PEN, HAND_PEN, ENTRIES = 5 * RATION, PENS[0], PENS[2], 24
 write_farm(f"http://127.0.0.1:{server.server_port}", ration=LARGE_RATION)
 
+# This pen gets no pulse until some of its entry has been taken back.
+MISTAKEN_PEN, GRAMS_BACK = PENS[3], 300
+give("--hand-fed", MISTAKEN_PEN, "--grams", str(200 + GRAMS_BACK * ENTRIES))
+
 
 def status():
     return dict(line.split(": ") for line in give("--status").splitlines())
@@ -171,24 +175,36 @@ def hold_midway():
 
 
 def is_done():
-    if not all(job.done() for job in [hold, *entries]):
+    if not all(job.done() for job in [hold, *entries, *take_backs]):
         return False
     lines = status()
     return all(int(lines[pen].split()[0]) >= LARGE_RATION for pen in fed_pens if pen != HELD_PEN)
 
 
+def hand_feed_shown(jobs):
+    return sorted(int(job.result().split(" g by hand")[0].split()[-1].lstrip("(")) for job in jobs)
+
+
 with concurrent.futures.ThreadPoolExecutor(9) as pool:
     hold = pool.submit(hold_midway)
     entries = [pool.submit(give, "--hand-fed", HAND_PEN, "--grams", "7") for _ in range(ENTRIES)]
+    take_backs = [
+        pool.submit(give, "--take-back", MISTAKEN_PEN, "--grams", str(GRAMS_BACK))
+        for _ in range(ENTRIES)
+    ]
     report, code = run_until(is_done, subprocess.Popen.terminate)
 
-# Each entry saw all of those before it.
-by_hand = [int(entry.result().split(" g by hand")[0].split()[-1].lstrip("(")) for entry in entries]
-assert sorted(by_hand) == [7 * count for count in range(1, ENTRIES + 1)], by_hand
+# Each entry or take-back saw all of those before it.
+by_hand = hand_feed_shown(entries)
+assert by_hand == [7 * count for count in range(1, ENTRIES + 1)], by_hand
+by_hand = hand_feed_shown(take_backs)
+assert by_hand == [200 + GRAMS_BACK * count for count in range(ENTRIES)], by_hand
 
 lines = dict(line.split(": ") for line in report.splitlines())
 assert code == 0 and not overlaps and list(status()) == PENS, (code, overlaps)
 assert f"{7 * ENTRIES} g by hand) on" in lines[HAND_PEN], lines[HAND_PEN]
+corrected = lines[MISTAKEN_PEN]
+assert f", {LARGE_RATION} g of" in corrected and "200 g by hand) on" in corrected, corrected
 assert lines[HELD_PEN].endswith(", held") and received[HELD_PEN] <= hold.result(), lines[HELD_PEN]
 for pen in fed_pens:
     assert received[pen] + received[pen.upper()] <= LARGE_RATION, pen
