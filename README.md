@@ -162,6 +162,18 @@ Each rule is proved as far as it says here. The proofs don't show that any pulse
   that both outlast a power cut. So overlaps and crashes rest on tests too, as do releases, the
   commands' options and what they print.
 
+**Taking back**
+- A take-back is for the named pen's count on the day that the clock showed. It saves at most once,
+  only to that pen's hand feed for that day, and succeeds exactly when that save does. A run never
+  takes hand feed back.
+- What's saved is the hand feed that was read after taking the pen's lock, less the whole amount. So
+  no more than that can come off.
+- As much of the amount as can comes off the open meal. No meal gains feed, and the new total still
+  covers the meals.
+- Only tested: finding the pen, its open meal and its file, how the rest is shared out, that a
+  take-back isn't refused without cause, and what it prints. As above, so are the lock and power
+  cuts, so that it counts just once through overlaps and crashes rests on tests too.
+
 **One pen at a time**
 - A pulse goes to the blower that lists its pen, and each listed blower is worked by one task.
 - That task starts no pulse while it's waiting for an answer. It sleeps for a whole pulse timeout
@@ -189,7 +201,7 @@ Also only tested: that meals are served at all, that pens take turns and carry o
 trouble, the waits between retries, and the log.
 
 Checked at run time: the ranges of the values in the farm file, the ledger and the probes' replies,
-and that a pulse is only confirmed or taken back if it was counted.
+and that a pulse is only confirmed or written off as refused if it was counted.
 
 The tests run the whole program against simulated blowers, probes and clocks, with lost calls,
 failing disks and power cuts, and compare its reports with what the blowers sent. Some give each pen

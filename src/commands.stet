@@ -66,6 +66,14 @@ fn record_hand_feed(pen: Pen, grams: Portion, plan: Farm, records: Ledger) -> Te
 
 // Returns the pen's status line.
 fn take_back(pen: Pen, grams: Portion, plan: Farm, records: Ledger) -> Text {
+  // The whole amount is taken back, once, from this pen's count for today.
+  claim Ledger.take_back.calls.size == 1
+  claim before Ledger.take_back(_, name, date, amount, _) {
+    name == pen.name
+      and amount == grams
+      and any Clock.now returned now { date == plan.calendar.date(now) }
+  }
+
   now = Clock.now()
   open_meal = plan.calendar.serving(pen.meals, now)?.meal.at
   count = records.take_back(pen.name, plan.calendar.date(now), grams, open_meal)

@@ -200,6 +200,23 @@ pub fn Ledger.take_back(
   grams: Portion,
   open_meal: TimeOfDay?,
 ) -> Count {
+  // Its only save is of this pen's hand feed for this day, and a refusal saves nothing.
+  claim never uses files except [files.read, Ledger.lock_pen, Ledger.write_file]
+  claim Ledger.write_file.calls.size <= 1
+  claim succeeds == (Ledger.write_file returned _)
+  claim before Ledger.write_file(_, name, _) { name == hand_file_name(pen, date) }
+
+  // That's the hand feed that it read after taking the pen's lock, less the whole amount.
+  claim before Ledger.write_file(_, _, saved) {
+    Ledger.lock_pen(pen: pen) returned _
+      and after Ledger.lock_pen returned _ {
+        last Ledger.load_hand_feed(pen: pen, date: date) returned earlier
+          and saved.fed_grams == earlier.fed_grams - grams
+          and saved.covers_its_meals()
+          and if open_meal is some(at) { saved.fed_at(at) == max(0, earlier.fed_at(at) - grams) }
+      }
+  }
+
   _pen_lock = @lock_pen(pen, command_wait)
   earlier = @load_count(pen, date) catch io.Error(cause) { fail NotTakenBack.unreadable(cause) }
   by_hand = earlier.by_hand.after_take_back(grams, open_meal)

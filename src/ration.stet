@@ -75,6 +75,18 @@ spec fn is_sum(sum: Tally, one: Tally, other: Tally) -> Bool {
 // Returns none if there isn't that much.
 pub fn Tally.after_take_back(self, grams: Portion, open_meal: TimeOfDay?) -> Tally? {
   require @covers_its_meals()
+  claim (result is none) == (grams > @fed_grams)
+
+  // The whole amount comes off the total, and off the open meal as far as that goes.
+  claim if result is some(left) {
+    left.fed_grams == @fed_grams - grams
+      and if open_meal is some(at) { @fed_at(at) - left.fed_at(at) == min(grams, @fed_at(at)) }
+  }
+
+  // It can't starve a pen, by adding to a meal or by leaving a count that's taken as damaged.
+  claim if result is some(left) {
+    left.covers_its_meals() and every at: TimeOfDay { left.fed_at(at) <= @fed_at(at) }
+  }
 
   fed_grams = try Grams.of(@fed_grams - grams)
   in_open_meal = if open_meal is some(at) { max(0, @fed_at(at) - grams) } else { 0 }
@@ -82,6 +94,14 @@ pub fn Tally.after_take_back(self, grams: Portion, open_meal: TimeOfDay?) -> Tal
   // The other meals keep what they had, as far as the new total goes.
   var by_meal = Map<TimeOfDay, Grams>(), unassigned: Grams = fed_grams - in_open_meal
   for at, had in @grams_by_meal {
+    invariant every done, kept in by_meal { not _rest.has(done) and kept <= @fed_at(done) }
+    invariant if open_meal is some(open) and not _rest.has(open) {
+      (by_meal.get(open) else 0) == in_open_meal
+        and by_meal.values().sum(kept => i128(kept)) + unassigned == fed_grams
+    } else {
+      by_meal.values().sum(kept => i128(kept)) + unassigned == fed_grams - in_open_meal
+    }
+
     if at == open_meal {
       by_meal[at] = in_open_meal
     } else {
