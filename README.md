@@ -121,58 +121,65 @@ then do nothing.
 ## What's proved and what's tested
 
 Each rule is proved as far as it says here. The proofs don't show that any pulse is ever sent.
+Several rules also rest on these, which are only tested:
+- **The ledger's files:** that each pen and day has its own, that runs and commands find the same
+  ones, and that they give back what was saved, even after a restart or a power cut. So it's only
+  tested that counts, holds and take-backs outlast those.
+- **The locks:** that a second run is kept out of the ledger, and that a pen's lock keeps others out
+  until a pulse has left or a change is saved. So it's only tested that feed counts just once when
+  commands and a run overlap.
+- **The command line:** that each command does the job that was asked for and no other, what it
+  prints, and that its exit code tells success from failure.
+
+Nothing here covers a ledger that's moved, replaced or edited during a run, so stop the run first.
+REVIEWS.md says what can go wrong.
 
 **The ration**
-- A pulse is only sent after a successful save of a count which includes it and is within the pen's
-  ration. It's of the manager's size, unless a smaller one finishes the meal or the ration, with the
-  hand feed that had been read.
-- That count is this pen's, for the meal's day: it was loaded for them, and only this pen's pulses
-  have changed it since. No save goes to another pen or day, or drops feed that counts.
+- A pulse is only sent once a count that includes it has been saved, and that count is within the
+  pen's ration.
+- A pulse is of the manager's size, unless a smaller one finishes the meal or the ration, allowing
+  for the hand feed that was read.
+- A pulse is added to its own pen's count for the meal's day. Once a run has loaded that count, it
+  changes it only for that pen's pulses, and never saves less than counts as fed.
 - A pulse stays counted unless it never left or the blower answered 4xx. Its request is made once.
-- A file that can't be read isn't taken for a day without feed.
-- A day's total is the sum of the files that were read for it. The total that a save writes, with
-  those that it read under other spellings, adds up to the one that it was given.
-- Only tested: the same for each meal and for what's confirmed, finding each spelling's file exactly
-  once, that the files give back what was saved, even after a power cut, that a damaged one is
-  refused, and that two runs can't share a ledger. So the ration across a restart or a change of
-  case rests on tests too.
+- An error from the disk isn't taken for a day without feed, unless it says that the file is missing.
+- If a pen has files as both `A1` and `a1`, its total is the sum of those that were read. A save
+  doesn't count their feed a second time.
+- Only tested: finding each of those files exactly once, adding up their meals and their confirmed
+  feed, and that a damaged file is refused.
 
 **Oxygen, meal times and shutdown**
-- After that save, and after connecting to the blower, checks found the pen's oxygen safe, its meal
-  and its day not yet over, and no shutdown begun. Only then is the blower told the pen and amount.
+- Each pulse has a last check, after its count is saved and its blower is reached. It only goes ahead
+  if the pen's oxygen is safe, its meal and its day aren't over, and no shutdown has begun.
 - A pen is judged by its own probe's readings and its own limits. A reading is safe exactly when
   it's high enough and fresh enough. Every reading that a poll finds is noted, a lower one always
   takes effect, and only a newer one can raise the level.
 - The meal that's being served is the one that began last today, while its window is open.
-- Only tested: polling the probes, reading and dating their replies, turning the farm's clock times
-  into moments and dates, noticing a signal, and that the pulse follows those checks at once.
+- Only tested: that the blower isn't told the pen and amount before that check, and is told at once
+  after it. So are polling the probes, reading and dating their replies, working out when meals and
+  days begin in the farm's zone, and noticing a signal.
 
 **Holds and hand feed**
-- Before each pulse, the run took the pen's lock. After that it found that the pen has no hold file,
-  and read hand feed that leaves room for the pulse in both its meal and its ration. A hold file
-  that can't be looked for isn't taken for a missing one.
-- A hold only succeeds once its file has been saved, or found and synced, and it has then had that
-  lock.
-- An entry is only saved after taking that lock, and once. The total that's saved is its whole amount
-  plus the hand feed that was read after that.
-- A run never changes a hold or records hand feed. No command contacts a device, saves a count of
-  pulses or takes the run's lock on the ledger, and the status changes no file.
-- Only tested: that the lock keeps others out, and is kept until a pulse has left or an entry is
-  saved, that a command and a run use the same files, which pen, day and meal an entry goes to, and
-  that both outlast a power cut. So overlaps and crashes rest on tests too, as do releases, the
-  commands' options and what they print.
+- Before each pulse, the run takes the pen's lock, and then checks that the pen isn't held, and that
+  its hand feed leaves room in both its meal and its ration. If looking for a hold fails, the pen is
+  taken as held.
+- A hold is only complete once it's on the disk, and the command has then had the pen's lock.
+- Hand feed is saved at most once for each entry. The whole amount is added to the hand feed that was
+  read after taking the pen's lock.
+- No command contacts a device or takes the lock that a run needs to start, and the status changes
+  no file.
+- Only tested: that a run leaves holds and hand feed alone, that a command leaves the count of pulses
+  alone, which pen, day and meal an entry goes to, and releases.
 
 **Taking back**
-- A take-back is for the named pen's count on the day that the clock showed. It saves at most once,
-  only to that pen's hand feed for that day, and succeeds exactly when that save does. A run never
-  takes hand feed back.
-- What's saved is the hand feed that was read after taking the pen's lock, less the whole amount. So
-  no more than that can come off.
-- As much of the amount as can comes off the open meal. No meal gains feed, and the new total still
-  covers the meals.
-- Only tested: finding the pen, its open meal and its file, how the rest is shared out, that a
-  take-back isn't refused without cause, and what it prints. As above, so are the lock and power
-  cuts, so that it counts just once through overlaps and crashes rests on tests too.
+- A take-back saves at most once, and only to its pen's hand feed for today. One that's refused saves
+  nothing.
+- It takes the whole amount off the hand feed that was read after taking the pen's lock. If there's
+  less than that, it's refused.
+- The amount comes first off the open meal. No meal gains feed, and the meals never add up to more
+  than the new total.
+- Only tested: finding the pen and its open meal, how the rest is shared out, and that a take-back
+  isn't refused without cause.
 
 **One pen at a time**
 - A pulse goes to the blower that lists its pen, and each listed blower is worked by one task.
@@ -186,16 +193,17 @@ Each rule is proved as far as it says here. The proofs don't show that any pulse
 
 **The report**
 - A pen's total for the run grows by each of its pulses that counts as fed, and by nothing else.
-- Once the blowers' tasks have ended, every pen has a line that begins with its name and that total.
-  The lines are printed, or that's treated as a failure.
-- Only tested: the rest of the line, the lines' order, the exit code, and that a shutdown finishes
-  in time.
+- Once feeding has stopped, every pen has a line that begins with its name and that total. The lines
+  are printed, or that's treated as a failure.
+- Only tested: the rest of the line, including the day's total, the lines' order, the exit code, and
+  that a shutdown finishes in time.
 
 **The farm file**
 - Each pen has the ration, pulse size and oxygen limits of its own entry, and meals that add up to
-  that ration. No two pens have one name. The window, poll interval and timeout are the file's.
-- Only tested: parsing the file, its URLs, meal times and time zone, the even split into meals, and
-  that the farm that's run is the one that was read.
+  that ration. No two pens have exactly the same name. The window, poll interval and timeout are the
+  file's.
+- Only tested: that a farm with both `A1` and `a1` is refused, parsing the file, its URLs, meal times
+  and time zone, the even split into meals, and that the farm that's run is the one that was read.
 
 Also only tested: that meals are served at all, that pens take turns and carry on when others are in
 trouble, the waits between retries, and the log.
