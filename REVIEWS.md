@@ -66,3 +66,59 @@ I saw each of these. Most are deliberate, or named in README.md or NOTES.md, but
 - **Do staff have accounts of their own?** Under `umask 077`, a command leaves its pen's lock and hand
   feed readable by that user alone. That should stop another user's run from feeding the pen, but I
   only saw the permissions, and didn't try a second user.
+
+## 2027-01-06, a second review, of 5e07515
+
+Two more bugs, both about oxygen pauses. The code hasn't changed, so the three above are still open.
+
+### What I tried
+All on the built program, and mostly where the first review didn't look:
+- Clocks, by shifting the time that the process reads: set back and forward over meals and midnight,
+  set to 1970 and 2040, and the changes of the clocks in Oslo, Santiago and Nuuk.
+- Working https devices, with signals in mid-pulse, a kill and a restart, the TLS helper killed, and
+  1,500 probes that never finish a handshake.
+- Syncs and renames that fail, slow syncs, a run that's suspended in mid-pulse or is under `nohup`, and
+  a log that's full or closed.
+- Sequences of readings, odd encodings of replies and of the farm file, blowers that answer early, and
+  restarts with changed settings.
+- 51,740 pulses through 30 blowers, half by http and half by https, with 503 holds. The reports matched
+  the blowers, no pulse got past a hold, and memory stayed under 10 MB.
+- A ledger of five years of 200 pens, on which a hold took 0.3 s.
+
+### Bugs, worst first
+In each, `A1` has an open meal and pulses of 100 g that take 1 s, with a timeout of 3 s. It needs
+6.5 mg/L, from a reading at most 60 s old, and its probe is polled every 10 s.
+
+**4. A safe measurement from before a low reading can end the pause.**
+- Input: the first poll gets `{"mg_per_l": 8.4, "age_seconds": 30}`, and the second `{"mg_per_l": 2.0}`.
+  The third gets `{"mg_per_l": 8.4, "age_seconds": 50}`, which is the first measurement again, as from
+  a gateway that falls back on its last complete one.
+- Right answer: no pulse after the second poll, since nothing has been measured since the pause began.
+  README.md says that "only a newer one can raise the level".
+- What it did: it paused, but at the third poll it logged `oxygen is safe`, and **it sent 1000 g in the
+  next 10 s.** It did the same when the low reading's age was -0.2. With an age of 0, it stayed paused.
+
+**5. A pause that begins and ends between two polls isn't logged, even if it costs most of a meal.**
+- Input: the meal is 3000 g, with a window of 60 s. Every poll gets
+  `{"mg_per_l": 8.4, "age_seconds": 58}`, as from a probe whose readings arrive late.
+- Right answer: the pen is paused for 8 s in every 10, and the log says why. README.md says that
+  pauses are logged.
+- What it did: it rightly paused six times, and logged that the meal ended 2000 g short. But its only
+  line about oxygen was `oxygen is safe`, so nothing tells the manager why the pen is underfed.
+
+### For the owner to decide
+I saw each of these too.
+- **Should a low level count when the rest of its reply is faulty?** After one safe reading, a probe
+  kept answering `{"mg_per_l": 2.0, "age_seconds": NaN}`, as Python would write it. The pen got 49 more
+  pulses. That isn't JSON, so it's logged as a failed poll, but NOTES.md also says that a level whose
+  age makes no sense can pause a pen. A 503, a trailing NUL or a Latin-1 `°` hid a low level too.
+- **Is a pulse over when its 200 begins, or when that ends?** A blower that sent its headers at once,
+  and ended the body with the pulse, was asked for the next pen 0.1 s into a pulse of 0.8 s.
+- **Should a restart wait out the earlier run's timeout?** After a kill, and a cut in the timeout from
+  6 s to 1 s, a blower was asked for a second pen 1.3 s into a pulse of 5 s.
+- **Should jammed pens take so much of their blower's time?** With two of its three pens' pulses never
+  answered, the third got 7 pulses in 30 s, in place of 45. The timeout was 3 s.
+- **Should a meal that ends between two runs be logged?** One that a shutdown left 400 g short was
+  called short by neither run.
+- **Should a run warn of too low a limit on open files?** With a limit of 64 and 100 hanging probes, a
+  healthy pen got 4 pulses in 30 s, in place of about 90. README.md names this gap.
