@@ -30,10 +30,28 @@ pub data Setup {
   meal_window: Duration? = 8m,
   poll_interval: Duration? = none,
   pulse_timeout: Duration? = none,
+  pulse_time: Duration = 5s,  // how long a pulse takes through a clear pipe
   pens: List<PenSetup> = [
     PenSetup { name: "A", blower: "north" },
     PenSetup { name: "B", blower: "north" },
     PenSetup { name: "C", blower: "south" },
+  ],
+}
+
+// A farm whose only pen has one meal, of five quick pulses.
+pub const one_pen = Setup {
+  meal_window: 1h,
+  pulse_timeout: 3s,
+  pulse_time: 1s,
+  pens: [
+    PenSetup {
+      name: "A1",
+      blower: "north",
+      meal_times: ["08:00"],
+      pulse_grams: 100,
+      daily_ration: 500,
+      max_reading_age: 60s,
+    },
   ],
 }
 
@@ -54,7 +72,6 @@ pub type Pipe = clear | instant | slow | jammed | hangs_up | reports_an_error | 
 
 pub data Blown { pen: Text, grams: Int, at: Moment, had_oxygen: Bool, is_confirmed: Bool }
 
-const pulse_time = 5s
 const time_in_transit = 100ms  // A reading and a pulse may cross on the network.
 
 pub shared type FakeFarm {
@@ -112,7 +129,7 @@ fn FakeFarm.answer_pulse(edit self, request: PeerRequest) -> FakeResponse {
 
   // A pulse that's slow or goes wrong takes nearly all the time that it's allowed.
   duration = match pipe {
-    :clear => pulse_time
+    :clear => @setup.pulse_time
     :instant => 0s
     else => (@setup.pulse_timeout else 30s) - 1s
   }
