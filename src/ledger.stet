@@ -33,6 +33,9 @@ pub Damaged is Shown {
 
 // Fails with `busy` if another run has the folder. The lock lasts as long as the Ledger.
 pub fn Ledger.open(folder: Path) -> Ledger {
+  // It creates nothing, since a new ledger would give every pen a new ration.
+  claim never uses files except [files.read, io.lock]
+
   io.make_folders(folder)
   lock = io.lock("{folder}/", 0s)
   Ledger { folder, _lock: lock, earlier_files: list_files(folder) }
