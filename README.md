@@ -10,6 +10,7 @@ Build it with `stet release -o out/penfeed`, and ship the whole out/ folder. To 
 devices:
 
     python3 demo/devices.py &
+    mkdir data
     out/penfeed demo/farm.json --ledger data
 
 It logs pulses, pauses, holds and short meals to standard error. Press Ctrl-C after 15 seconds. It starts
@@ -21,13 +22,16 @@ nothing new, waits for the running pulses and prints a report:
 SIGTERM and SIGHUP do the same. Doubtful feed is included, and shown as in `1200 g (500 g
 unconfirmed)`. The day's count has hand feed and holds as the status does. The exit code is then 0,
 or 1 if the report is lost or incomplete. It won't start with a bad option or farm file (2), or a
-ledger that's in use or can't be opened (1).
+ledger that's missing, in use or can't be opened (1).
 
-The ledger is a folder with a small file for each pen and day. **Always use the same one,** since
-it's how a restart knows what has been fed. Names that differ only in case, as `A1` and `a1` do, are
-one pen. Its count is the sum of the day's files under all of them, so keep each of today's files.
-Those of past days may be deleted, which makes a start or a command quicker. Their names begin with
-their date. Leave the others alone: **deleting `a1.hold` releases that pen.**
+The ledger is a folder with a small file for each pen and day. **Make it once, by hand, and always use
+the same one,** since it's how a restart knows what has been fed. The program never creates it, and
+takes an empty folder for a new ledger, so don't put `mkdir` in a script that starts a run.
+
+Names that differ only in case, as `A1` and `a1` do, are one pen. Its count is the sum of the day's
+files under all of them, so keep each of today's files. Those of past days may be deleted, which makes
+a start or a command quicker. Their names begin with their date. Leave the others alone: **deleting
+`a1.hold` releases that pen.**
 
 Keep the ledger on a local disk, and don't send the log to a pipe that nobody reads, since a wait for
 either holds up every pen. The hard limit on open files should be well above the number of pens and

@@ -1,4 +1,5 @@
 // The commands by themselves, with no run. Pens A1, B7 and C2 have 500, 800 and 300 g a day.
+import io
 import server/scenarios {
   CommandResult, Peers, check_all_or_nothing, main_host, power_loss, read_file, remove_file,
   set_disk_fault, start_command, write_file,
@@ -356,13 +357,15 @@ test "a slip in the options is named, and changes nothing" {
   })
 }
 
-test "a ledger that isn't there isn't created" {
+test "a ledger that isn't there isn't created, by a command or a run" {
   with_farm(three_pens, () => {
+    main_host().run_function(() => io.remove("ledger"))
     if each(false, true) { write_file("ledger", "not a folder") }
     earlier = disk_contents()
     expect_refusal(
       give(
         each(
+          "",
           "--status",
           "--hold B7",
           "--release B7",

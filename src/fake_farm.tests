@@ -3,9 +3,10 @@
 // A scene begins at 09:00 UTC on 2027-03-01. Unless it has a Setup of its own, pens A and B share
 // the blower "north", and pen C has "south". Each has meals of 1,200 g at 09:01 and 15:00, in
 // pulses of 500 g.
+import io
 import json
 import server/scenarios {
-  CommandResult, FakeResponse, HostProcess, PeerRequest, Peers, checkpoint, move_clock,
+  CommandResult, FakeResponse, HostProcess, PeerRequest, Peers, checkpoint, main_host, move_clock,
   peer_address, read_file, run_command, start_command, wait,
 }
 import time
@@ -190,8 +191,13 @@ pub fn Setup.farm_file(self) -> Text {
 
 // A scene that passes a Setup has to give the same one to its FakeFarm.
 pub fn with_farm(setup: Setup = Setup {}, scene: fn()) {
-  scenarios.run(main.main, autostart: false, files: [("farm.json", setup.farm_file())], scene)
+  scenarios.run(main.main, autostart: false, files: [("farm.json", setup.farm_file())], () => {
+    make_ledger()
+    scene()
+  })
 }
+
+pub fn make_ledger() { main_host().run_function(() => io.make_folders("ledger")) }
 
 // Returns once the program has begun, since a signal before that just kills it.
 pub fn start_feeding() -> HostProcess {

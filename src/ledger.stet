@@ -31,12 +31,12 @@ pub Damaged is Shown {
   fn text(self) -> LogLine { "{@file} is damaged: {@reason}" }
 }
 
-// Fails with `busy` if another run has the folder. The lock lasts as long as the Ledger.
+// Fails if the folder is missing, and with `busy` if another run has it. The lock lasts as long as
+// the Ledger.
 pub fn Ledger.open(folder: Path) -> Ledger {
   // It creates nothing, since a new ledger would give every pen a new ration.
   claim never uses files except [files.read, io.lock]
 
-  io.make_folders(folder)
   lock = io.lock("{folder}/", 0s)
   Ledger { folder, _lock: lock, earlier_files: list_files(folder) }
 }

@@ -2,7 +2,13 @@ import system { FakeDisk }
 import time { TimeOfDay }
 import ./ration { Meal }
 
-with Fs, Disk, FileInfo, FileControl = FakeDisk.new()
+fn disk_with_ledger() -> FakeDisk {
+  var disk = FakeDisk.new()
+  disk.folders["ledger"] = true
+  disk
+}
+
+with Fs, Disk, FileInfo, FileControl = disk_with_ledger()
 
 const monday = Date { year: 2027, month: 3, day: 1 }
 const tuesday = Date { year: 2027, month: 3, day: 2 }
@@ -79,7 +85,6 @@ test "a file is believed exactly when its total covers its meals and what was co
 }
 
 fn write_old_file(pen: Str, grams: Int) {
-  io.make_folders("ledger")
   io.save(
     "ledger/2027-03-01.{pen}.json",
     "\{\"fed_grams\":{grams},\"confirmed_grams\":0,\"grams_by_meal\":\{\}\}",
@@ -141,7 +146,6 @@ test "however runs have spelled a pen, its count has each of their pulses once" 
   ignores_case: Bool,
 ) {
   Fs.ignores_case = ignores_case
-  io.make_folders("ledger")
 
   // Each pen's pulses, counted in one tally that's never saved.
   var wanted = Map<Text, Tally>()

@@ -23,10 +23,7 @@ fn with_a_locked(scene: fn()) {
   })
 }
 
-fn start_with_hand_feed(grams: Int) {
-  main_host().run_function(() => io.make_folders("ledger"))
-  expect give("--hand-fed A --grams {grams}").exit_code == 0
-}
+fn start_with_hand_feed(grams: Int) { expect give("--hand-fed A --grams {grams}").exit_code == 0 }
 
 test "a hold waits until a pulse that has been cleared has left, but not until it ends" {
   with_farm(() => {
@@ -85,7 +82,6 @@ test "two changes at once act as one after the other" {
   )
 
   with_farm(() => {
-    main_host().run_function(() => io.make_folders("ledger"))
     check_concurrent(
       "farm.json --ledger ledger {first}",
       "farm.json --ledger ledger {second}",
@@ -129,7 +125,6 @@ test "a run starts, whatever a command is in the middle of" {
   set_time_limit(300s)
   command = each("--status", "--hold A", "--hand-fed A --grams 1")
   with_farm(() => {
-    main_host().run_function(() => io.make_folders("ledger"))
     (result, process) =
       simulate(only: [], () => tasks.all(() => give(command), () => start_feeding()))
     wait(10s)

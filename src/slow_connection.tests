@@ -6,7 +6,9 @@ import tls { Tls }
 import server/scenarios {
   HostProcess, Peers, move_clock, peer_address, set_disk_fault, start_command, wait,
 }
-import ./fake_farm { FakeFarm, Setup, give, saved_tally, start_feeding, stop_feeding, wait_until }
+import ./fake_farm {
+  FakeFarm, Setup, give, make_ledger, saved_tally, start_feeding, stop_feeding, wait_until,
+}
 import ./main
 
 with scenarios, Peers = FakeFarm { setup: Setup { poll_interval: 1s } }
@@ -60,6 +62,7 @@ fn while_connecting(scene: fn(HostProcess)) {
   south = peer_address("south")
   farm_file = Peers.setup.farm_file().replace(south, south.replace("http:", "https:"))
   scenarios.run(main_with_slow_tls, autostart: false, files: [("farm.json", farm_file)], () => {
+    make_ledger()
     process = start_feeding()
     wait_until("09:01:02")
     expect Peers.pulses("C") == [] and saved_tally("C").fed_grams == 500

@@ -118,6 +118,7 @@ def give(*options):
 server = Server(("127.0.0.1", int(os.environ["PORT"])), Devices)
 threading.Thread(target=server.serve_forever, daemon=True).start()
 write_farm(f"http://127.0.0.1:{server.server_port}")
+os.mkdir("ledger")
 
 fed_pens = [pen for pen in PENS if pen != LOW_PEN]
 run_until(lambda: len(received) > len(PENS) // 2, subprocess.Popen.kill)
