@@ -1,10 +1,11 @@
 // Scenes in which something changes after a pulse has been saved, while its blower is still being
 // reached. The blower "south" is called by https here, and each handshake takes 8 s.
+import io
 import net
 import tasks
 import tls { Tls }
 import server/scenarios {
-  HostProcess, Peers, move_clock, peer_address, set_disk_fault, start_command, wait,
+  HostProcess, Peers, main_host, move_clock, peer_address, set_disk_fault, start_command, wait,
 }
 import ./fake_farm {
   FakeFarm, Setup, give, make_ledger, saved_tally, start_feeding, stop_feeding, wait_until,
@@ -97,6 +98,20 @@ test "so does a hold" {
     wait(10s)
     expect Peers.pulses("C") == [] and saved_tally("C").fed_grams == 0
     expect give("--release C").exit_code == 0
+    wait(1m)
+    expect Peers.pulses("C") == [500, 500, 200]
+    stop_feeding(process)
+  })
+}
+
+test "so does a ledger that goes away" {
+  while_connecting(process => {
+    main_host().run_function(() => io.rename("ledger", "old"))
+    if each(false, true) { make_ledger() }
+    wait(10s)
+    expect Peers.pulses("C") == []
+    main_host().run_function(() => io.rename("old", "ledger"))
+    expect saved_tally("C").fed_grams == 0
     wait(1m)
     expect Peers.pulses("C") == [500, 500, 200]
     stop_feeding(process)
