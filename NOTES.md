@@ -27,6 +27,7 @@
     changes nothing.
 14. A take-back that has succeeded counts exactly once, whatever overlaps it, crashes or restarts. It
     changes no other pen and no other day.
+15. A run starts no pulse while its ledger is missing or replaced.
 
 ## Other rules
 - The ration is split evenly among the meals, and missed feed isn't made up.
@@ -62,6 +63,13 @@
 - A pen isn't fed while any of its files for the day can't be read, or its own can't be saved. A
   damaged file is left for the manager to mend or delete. Its total has to cover its meals and what
   was confirmed. Files whose sum is too large to count are taken as damaged.
+- A ledger is in place while its path leads to the folder that was opened, where that was or through
+  a link that's left in its place. One that's moved with the run's working folder is missing.
+- A run logs that its ledger has gone, or is back, once for each pen, at the pen's next turn. No hold
+  can be read in between, so a report then shows every pen as held.
+- A pulse that's under way when the ledger goes is settled in the folder that the run started on.
+- A command whose ledger goes while it's working can't read a count, and records no feed.
+- A count that's a symbolic link can't be read.
 - A crash or a failed save can leave a pulse counted as unconfirmed though it was never sent.
 - The ledger knows a meal by its time, so a moved meal is served again, as far as the day's ration
   allows.

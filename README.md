@@ -28,6 +28,10 @@ The ledger is a folder with a small file for each pen and day. **Make it once, b
 the same one,** since it's how a restart knows what has been fed. The program never creates it, and
 takes an empty folder for a new ledger, so don't put `mkdir` in a script that starts a run.
 
+If the folder is moved, deleted or replaced during a run, even by a copy, the run feeds nothing and
+logs why. It carries on if that same folder comes back. If it's stopped first, it reports each day's
+total as unknown and each pen as held, and exits with 1. To move the ledger for good, stop the run first.
+
 Names that differ only in case, as `A1` and `a1` do, are one pen. Its count is the sum of the day's
 files under all of them, so keep each of today's files. Those of past days may be deleted, which makes
 a start or a command quicker. Their names begin with their date. Leave the others alone: **deleting
@@ -135,8 +139,14 @@ Several rules also rest on these, which are only tested:
 - **The command line:** that each command does the job that was asked for and no other, what it
   prints, and that its exit code tells success from failure.
 
-Nothing here covers a ledger that's moved, replaced or edited during a run, so stop the run first.
-REVIEWS.md says what can go wrong.
+Nothing here covers files in the ledger that are edited or deleted during a run, so stop the run first.
+
+**A missing or replaced ledger**
+- Each pulse's last check includes finding that the ledger's path still leads to the folder that the
+  run has open. No count is believed, and no pen is taken as released, without the same check.
+- Only tested: that a missing ledger is refused and isn't created, that one which is moved with the
+  working folder is noticed, that nothing is written to a folder that takes its place, and that the run
+  carries on when it's back.
 
 **The ration**
 - A pulse is only sent once a count that includes it has been saved, and that count is within the
@@ -219,6 +229,7 @@ The tests run the whole program against simulated blowers, probes and clocks, wi
 failing disks and power cuts, and compare its reports with what the blowers sent. Some give each pen
 different settings, or the farm another timeout, another time zone, a change of the clocks or slow
 handshakes. Others change a pen's name between runs, or give commands at once and at the worst
-moments. test/real_farm.py runs it and its commands on 200 pens, with real sockets and signals.
+moments. test/real_farm.py runs it and its commands on 200 pens, with real sockets and signals,
+and test/moved_ledger.py moves a real ledger during a run.
 
 NOTES.md has the smaller rules.

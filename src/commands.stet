@@ -116,7 +116,7 @@ fn show_status(asked: Date?, plan: Farm, records: Ledger) -> u8 {
 
 fn is_held(pen: Pen, records: Ledger) -> Bool {
   hold = records.hold_on(pen.name)
-  if hold is :unreadable(_) { Log.line("{pen.name}: {hold}") }
+  if hold is :unreadable(_) | :no_ledger(_) { Log.line("{pen.name}: {hold}") }
   hold.is_held()
 }
 

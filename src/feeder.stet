@@ -31,7 +31,8 @@ pub type Feeder {
   pub readonly run: RunTotal = RunTotal {},
   next_try: MonotonicTime = MonotonicTime.distant_past(),
   retry_delay: Duration = first_retry_delay,
-  was_held: Bool = false,  // as it was last logged
+  was_held: Bool = false,   // as it was last logged
+  had_ledger: Bool = true,  // likewise
 }
   // A feeder stays with one pen and one blower, and its pulses go by those.
   claim every method {
@@ -130,9 +131,15 @@ pub fn Feeder.end_meals(edit self, calendar: Calendar, now: Moment, records: Led
   }
 }
 
-// Returns whether the pen is held, and logs any change.
+// Returns whether the pen is held, or has to be taken as held, and logs any change.
 fn Feeder.check_hold(edit self, records: Ledger) -> Bool {
   hold = records.hold_on(@pen.name)
+  has_ledger = hold is not :no_ledger(_)
+  if @had_ledger and not has_ledger { Log.line("{@pen.name}: {hold}") }
+  if has_ledger and not @had_ledger { Log.line("{@pen.name}: the ledger is back") }
+  @had_ledger = has_ledger
+  if not has_ledger { return true }
+
   if hold.is_held() != @was_held { Log.line("{@pen.name}: {hold}") }
   @was_held = hold.is_held()
   @was_held
@@ -267,6 +274,12 @@ fn feed_pulse(
           and last Ledger.load_hand_feed(pen: pen.name, date: serving.date) returned by_hand
           and call.grams <= room(pen, serving.meal, old tally, by_hand)
       }
+  }
+
+  // The ledger was found in its place, after the blower was reached and after the lock was taken.
+  claim before devices.send_pulse(_) {
+    (after devices.connect returned _ { last Ledger.check_in_place returned _ })
+      and after Ledger.lock_pen returned _ { last Ledger.check_in_place returned _ }
   }
 
   // At most one pulse is sent, and it stays counted unless it was refused.

@@ -10,14 +10,19 @@
 // Hand feed has a file of its own for each pen and day, which a run only reads, so neither can save
 // over the other's feed. A pen is held while it has a hold file, which has no date. Both are named
 // in lower case.
-import file_details
+//
+// The folder is kept open, so what's read and saved is its own, even if it's moved or replaced. But
+// staff and other runs can't find it then, so nothing that's read counts unless it's still in
+// place.
 import io
 import json
 import time { Date, TimeOfDay }
 import ./ration { Count, Portion, Tally }
 
 pub type Ledger {
-  folder: Path,
+  path: Path,
+  real_path: Text,  // where `path` led when it was opened
+  folder: io.Folder,
   _lock: io.Lock?,  // Only a run has it.
 
   // The files that earlier runs left, by their names in lower case. There may be years of them, so
@@ -33,21 +38,63 @@ pub Damaged is Shown {
 
 // Fails if the folder is missing, and with `busy` if another run has it. The lock lasts as long as
 // the Ledger.
-pub fn Ledger.open(folder: Path) -> Ledger {
+pub fn Ledger.open(path: Path) -> Ledger {
   // It creates nothing, since a new ledger would give every pen a new ration.
-  claim never uses files except [files.read, io.lock]
+  claim never uses files except [files.read, io.Folder.open_to_edit, io.Folder.lock]
 
-  lock = io.lock("{folder}/", 0s)
-  Ledger { folder, _lock: lock, earlier_files: list_files(folder) }
+  folder = io.Folder.open_to_edit(path)
+  lock = folder.lock(0s)
+  earlier_files = list_files(folder)
+  Ledger { path, real_path: io.real_path(path), folder, _lock: lock, earlier_files }
 }
 
 // Opens the ledger for a command, without getting in a run's way. Fails if the folder is missing.
-pub fn Ledger.visit(folder: Path) -> Ledger {
-  Ledger { folder, _lock: none, earlier_files: list_files(folder) }
+pub fn Ledger.visit(path: Path) -> Ledger {
+  claim never uses files except [files.read, io.Folder.open_to_edit]
+
+  folder = io.Folder.open_to_edit(path)
+  earlier_files = list_files(folder)
+  Ledger { path, real_path: io.real_path(path), folder, _lock: none, earlier_files }
 }
 
-fn list_files(folder: Path) -> Map<Text, List<Text>> {
-  io.list_names(folder).group_by(file => file.lower_ascii())
+fn list_files(folder: io.Folder) -> Map<Text, List<Text>> {
+  folder.list_names().group_by(file => file.lower_ascii())
+}
+
+pub type Away = missing | replaced | unreachable(io.Error)
+
+pub Away is Shown {
+  fn text(self) -> LogLine {
+    match self {
+      :missing => "the ledger is missing"
+      :replaced => "the ledger has been replaced"
+      :unreachable(cause) => "the ledger can't be reached: {cause}"
+    }
+  }
+}
+
+// Fails unless the ledger's path still leads to the folder that was opened. A deleted folder seems
+// empty, so this has to follow a read, and not come before it.
+pub fn Ledger.check_in_place(self) {
+  claim if succeeds {
+    any io.stat(path) returned some(found) {
+      identical(path, @path) and any io.Folder.stat(_, name) returned some(own) {
+        name == "" and found.device == own.device and found.inode == own.inode
+      }
+    }
+  }
+
+  stats = (io.stat(@path), @folder.stat()) catch e { fail Away.unreachable(e) }
+  (some(found), some(own)) = stats else fail Away.missing
+  if not found.is_same_file(own) { fail Away.replaced }
+  has_moved = @has_moved() catch e { fail Away.unreachable(e) }
+  if has_moved { fail Away.missing }
+}
+
+// A relative path still finds a ledger that has been moved with the working folder, though staff
+// can't. They can if a link was left in its place.
+fn Ledger.has_moved(self) -> Bool {
+  io.real_path(@path) != @real_path and io.stat_no_follow(@path)?.kind != :link
 }
 
 pub fn Ledger.load(self, pen: Str, date: Date) -> Tally {
@@ -91,24 +138,33 @@ fn Ledger.read_other_spellings(self, file: Str) -> Tally {
   var total = Tally.new()
   for other in @earlier_files.get(file.lower_ascii()) else [] {
     // On a disk that ignores case, another spelling is this very file.
-    if other == file or io.is_same_file("{@folder}/{other}", "{@folder}/{file}") { continue }
+    if other == file or @is_same_file(other, file) { continue }
     total = total.plus(@read_file(other)) else fail too_much(other)
   }
 
   total
 }
 
+fn Ledger.is_same_file(self, first: Str, second: Str) -> Bool {
+  @folder.stat(first) is some(one)
+    and @folder.stat(second) is some(other)
+    and one.is_same_file(other)
+}
+
 fn too_much(file: Str) -> Damaged {
   Damaged { file, reason: "with the other spellings, it has more feed than can be counted" }
 }
 
-// Only a missing file means that nothing was fed.
+// Only a file that's missing from a ledger that's in place means that nothing was fed.
 fn Ledger.read_file(self, file: Str) -> Tally {
   claim if succeeds {
-    io.read returned _ or io.read failed io.Error { reason: :missing, .. }
+    (io.Folder.read returned _ or io.Folder.read failed io.Error { reason: :missing, .. })
+      and last Ledger.check_in_place returned _
   }
 
-  saved = io.read("{@folder}/{file}") catch io.Error { reason: :missing, .. } { return Tally.new() }
+  found: List<u8>? = @folder.read(file) catch io.Error { reason: :missing, .. } { none }
+  @check_in_place()
+  saved = found else return Tally.new()
   tally = json.decode_saved<Tally>(saved) catch e { fail Damaged { file, reason: "{e}" } }
   if not tally.covers_its_meals() {
     fail Damaged { file, reason: "the meals add up to more than was fed" }
@@ -118,7 +174,7 @@ fn Ledger.read_file(self, file: Str) -> Tally {
 }
 
 fn Ledger.write_file(self, file: Str, tally: Tally) {
-  io.save("{@folder}/{file}", json.encode(tally) + "\n")
+  @folder.save(file, json.encode(tally) + "\n")
 }
 
 fn file_name(pen: Str, date: Date) -> Text { "{date}.{pen}.json" }
@@ -132,9 +188,9 @@ const command_wait = 30s
 // has had it too knows that every later pulse will see its change. Fails with `busy` after `wait`.
 pub fn Ledger.lock_pen(self, pen: Str, wait: Duration) -> io.Lock {
   // It's a folder, since a lock file would shut out every user but the one who made it.
-  path: Path = "{@folder}/{pen.lower_ascii()}.lock"
-  file_details.make_folder(path, 0x1ff, durable: false) catch io.Error { reason: :exists, .. } {}
-  io.lock(path, wait)
+  name = "{pen.lower_ascii()}.lock"
+  @folder.make_folders(name, mode: 0x1ff, durable: false)
+  @folder.subfolder(name).lock(wait)
 }
 
 // ## Hand feed
@@ -149,6 +205,7 @@ pub fn Ledger.load_hand_feed(self, pen: Str, date: Date) -> Tally {
   claim if succeeds {
     last Ledger.read_file(file: hand_file_name(pen, date)) returned saved
       and identical(result, saved)
+      and last Ledger.check_in_place returned _
   }
 
   @read_file(hand_file_name(pen, date))
@@ -232,7 +289,7 @@ fn hand_file_name(pen: Str, date: Date) -> Text { "{date}.{pen.lower_ascii()}.ha
 
 // ## Holds
 
-pub type Hold = released | held | unreadable(io.Error)
+pub type Hold = released | held | unreadable(io.Error) | no_ledger(Away)
 
 pub Hold is Shown {
   fn text(self) -> LogLine {
@@ -240,6 +297,7 @@ pub Hold is Shown {
       :released => "released"
       :held => "held"
       :unreadable(cause) => "held, since its hold can't be read: {cause}"
+      :no_ledger(cause) => "not fed, since {cause}"
     }
   }
 }
@@ -248,10 +306,17 @@ pub fn Hold.is_held(self) -> Bool { self is not :released }
 
 // What's in the file doesn't matter, so no damage to it can release the pen.
 pub fn Ledger.hold_on(self, pen: Str) -> Hold {
-  claim (result is :released) == (io.exists returned false)
+  claim (result is :released)
+    == (io.Folder.exists returned false and Ledger.check_in_place returned _)
 
-  has_file = io.exists(@hold_file(pen)) catch e { return :unreadable(e) }
-  if has_file { :held } else { :released }
+  hold: Hold = {
+    if @folder.exists(hold_file_name(pen)) { :held } else { :released }
+  } catch e {
+    :unreadable(e)
+  }
+
+  @check_in_place() catch e { return :no_ledger(e) }
+  hold
 }
 
 // Once this has returned, no pulse starts, and the hold survives a power cut.
@@ -263,7 +328,8 @@ pub fn Ledger.hold(self, pen: Str) {
       or (io.save_new failed io.Error { reason: :exists, .. } and io.sync_parent returned _)
   }
 
-  file = @hold_file(pen)
+  // This goes by the path, since a Folder's `save_new` fails if another hold is being saved.
+  file: Path = "{@path}/{hold_file_name(pen)}"
 
   // The command that made the file may have been killed before it was synced.
   io.save_new(file, "") catch io.Error { reason: :exists, .. } { io.sync_parent(file) }
@@ -273,6 +339,6 @@ pub fn Ledger.hold(self, pen: Str) {
   _ = take pen_lock
 }
 
-pub fn Ledger.release(self, pen: Str) { io.remove(@hold_file(pen)) }
+pub fn Ledger.release(self, pen: Str) { @folder.remove(hold_file_name(pen)) }
 
-fn Ledger.hold_file(self, pen: Str) -> Path { "{@folder}/{pen.lower_ascii()}.hold" }
+fn hold_file_name(pen: Str) -> Text { "{pen.lower_ascii()}.hold" }

@@ -31,6 +31,7 @@ claim never uses dispatch.run except [feed_and_report]
 claim never uses files except [
   files.read,
   Ledger.open,
+  Ledger.visit,
   Ledger.save,
   Ledger.hold,
   Ledger.release,
