@@ -65,6 +65,7 @@ pub type Probe =
   | lags(by: Duration)
   | frozen(since: Moment)
   | misdates(F64)
+  | says(F64, age: Duration?)
   | dead
   | hangs
 
@@ -98,23 +99,25 @@ pub FakeFarm is Peers {
 
 fn FakeFarm.answer_poll(edit self, pen: Str, now: Moment) -> FakeResponse {
   @polls.increment(pen)
-  (level, age) = match @probes.get(pen) else Probe.reads(9.0) {
+  (level, age): (F64, Duration?) = match @probes.get(pen) else Probe.reads(9.0) {
     :reads(level) => (level, 0s)
     :lags(by) => (9.0, by)
     :frozen(since) => (9.0, now - since)
     :misdates(level) => (level, -10ms)  // Its own clock has just been set back.
+    :says(level, age) => (level, age)
     :dead => return FakeResponse { status: 500 }
     :hangs => return FakeResponse { delay_ms: 1h.ms() }
   }
 
   wanted = @setup.pen(pen)
-  @safe_until[pen] = if level >= wanted.min_oxygen {
-    now - age + wanted.max_reading_age
+  @safe_until[pen] = if level >= wanted.min_oxygen and age is some(known) {
+    now - known + wanted.max_reading_age
   } else {
     now
   }
 
-  FakeResponse { body: "\{\"mg_per_l\": {level}, \"age_seconds\": {age.float_seconds()}\}" }
+  dating = age.map(known => ", \"age_seconds\": {known.float_seconds()}") else ""
+  FakeResponse { body: "\{\"mg_per_l\": {level}{dating}\}" }
 }
 
 fn FakeFarm.answer_pulse(edit self, request: PeerRequest) -> FakeResponse {
