@@ -65,7 +65,7 @@ pub type Probe =
   | lags(by: Duration)
   | frozen(since: Moment)
   | misdates(F64)
-  | says(F64, age: Duration?)
+  | says(F64, age: Duration?)  // Its age is as of its answer.
   | dead
   | hangs
 
@@ -80,6 +80,8 @@ pub shared type FakeFarm {
   pub setup: Setup = Setup {},
   pub pipes: Map<Text, Pipe> = Map(),  // A pipe that isn't listed is clear.
   pub polls: Map<Text, Int> = Map(),   // how many each probe has had
+  pub probe_delay: Duration = 0s,      // how long a probe takes to answer
+  pub last_answer: Moment = Moment.epoch(),  // when the latest poll is answered
   pub refused_at: List<Moment> = [],
   pub blown: List<Blown> = [],
   pub safe_until: Map<Text, Moment> = Map(),  // by the last reading that each probe gave
@@ -99,6 +101,7 @@ pub FakeFarm is Peers {
 
 fn FakeFarm.answer_poll(edit self, pen: Str, now: Moment) -> FakeResponse {
   @polls.increment(pen)
+  @last_answer = now + @probe_delay
   (level, age): (F64, Duration?) = match @probes.get(pen) else Probe.reads(9.0) {
     :reads(level) => (level, 0s)
     :lags(by) => (9.0, by)
@@ -111,13 +114,13 @@ fn FakeFarm.answer_poll(edit self, pen: Str, now: Moment) -> FakeResponse {
 
   wanted = @setup.pen(pen)
   @safe_until[pen] = if level >= wanted.min_oxygen and age is some(known) {
-    now - known + wanted.max_reading_age
+    @last_answer - known + wanted.max_reading_age
   } else {
     now
   }
 
   dating = age.map(known => ", \"age_seconds\": {known.float_seconds()}") else ""
-  FakeResponse { body: "\{\"mg_per_l\": {level}{dating}\}" }
+  FakeResponse { body: "\{\"mg_per_l\": {level}{dating}\}", delay_ms: @probe_delay.ms() }
 }
 
 fn FakeFarm.answer_pulse(edit self, request: PeerRequest) -> FakeResponse {

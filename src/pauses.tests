@@ -33,3 +33,73 @@ test "after a low level with no usable age, only a measurement from after it cam
     expect process.stderr().count("paused") == 1
   })
 }
+
+type AgeSeconds = Int where 0 <= it <= 20
+type DelaySeconds = Int where 0 <= it <= 4
+type GivenAge = exact(AgeSeconds) | missing | negative | absurd
+data Reply { is_low: Bool, age: GivenAge, delay: DelaySeconds }
+type Replies = List<Reply> where it.size <= 6
+
+// What the probe told the run. `measured` is none if its age was of no use.
+data Told { is_low: Bool, measured: Moment?, answered: Moment }
+
+fn answer_next_poll(reply: Reply) -> Told {
+  age: Duration? = match reply.age {
+    :exact(seconds) => 1s * seconds
+    :missing => none
+    :negative => -200ms
+    :absurd => 1s * Int(u32.max_value())
+  }
+
+  Peers.probes["A1"] = :says(if reply.is_low { 2.0 } else { 8.4 }, age)
+  Peers.probe_delay = 1s * reply.delay
+  polls = Peers.polls["A1"]
+  while Peers.polls["A1"] == polls { wait(500ms) }
+
+  answered = Peers.last_answer
+  measured = if reply.age is :exact(seconds) { some(answered - 1s * seconds) } else { none }
+  Told { is_low: reply.is_low, measured, answered }
+}
+
+// The run has heard of a safe measurement that's fresh, and is from after each low one. A reply and
+// a pulse may cross on the network.
+fn may_feed(told: [Told], now: Moment) -> Bool {
+  lows = told.filter(one => one.is_low and one.answered < now - 100ms)
+  told.any(safe => {
+    not safe.is_low
+      and safe.answered <= now
+      and safe.measured is some(measured)
+      and now - measured <= 15.1s
+      and lows.all(low => measured > (low.measured else low.answered))
+  })
+}
+
+fn check_pulses_against(replies: [Reply]) {
+  Peers.setup.poll_interval = 3s
+  Peers.setup.pens[0].max_reading_age = 15s
+  Peers.setup.pens[0].daily_ration = 100_000
+  after_first_poll(:dead, process => {
+    wait_until("08:00")
+    var told = List<Told>()
+    for reply in replies { told.push(answer_next_poll(reply)) }
+    told.push(answer_next_poll(Reply { is_low: false, age: :exact(0), delay: 0 }))
+    wait(2s)
+    stop_feeding(process)
+    expect Peers.blown.all(pulse => may_feed(told, pulse.at))
+    expect Peers.blown.any(pulse => pulse.at > Peers.last_answer)  // Each pause can end.
+  })
+}
+
+test "whatever a probe says, each pulse has a fresh, safe measurement from after every low one" (
+  replies: Replies,
+) {
+  set_time_limit(300s)
+  check_pulses_against(replies)
+}
+
+test "a slow reply doesn't make a low level seem older than a safe one" {
+  check_pulses_against([
+    Reply { is_low: true, age: :exact(0), delay: 4 },
+    Reply { is_low: false, age: :exact(5), delay: 0 },
+  ])
+}
