@@ -28,6 +28,7 @@
 14. A take-back that has succeeded counts exactly once, whatever overlaps it, crashes or restarts. It
     changes no other pen and no other day.
 15. A run starts no pulse while its ledger is missing or replaced.
+16. A pause for low oxygen is never ended by a measurement from before the low one.
 
 ## Other rules
 - The ration is split evenly among the meals, and missed feed isn't made up.
@@ -53,8 +54,11 @@
   the end of its meal or day.
 - A poll that fails, takes over 5 s or gives more than 50 mg/L isn't a reading. The pen's last
   reading stands until it's too old.
-- A level whose age is missing or makes no sense counts as a very old reading. So it can pause a
-  pen, but can't end a pause or keep a reading fresh.
+- A level whose age is missing or makes no sense can pause a pen, but can't end a pause or keep a
+  reading fresh. If it's low, only a fresh, safe reading that was measured after it arrived ends the
+  pause. An age makes no sense if it isn't a number, is negative or reaches back before 1970.
+- An age counts back from when the probe was asked, to judge whether a reading is fresh or newer. To
+  judge whether a later one ends its pause, a low level's counts back from when the reply arrived.
 - Names that differ only in case are one pen, with one count for each day. The log and the report
   spell the name as the farm file now does. Any other new name is a new pen, with a full ration and
   no hold.

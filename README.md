@@ -168,6 +168,8 @@ Nothing here covers files in the ledger that are edited or deleted during a run,
 - A pen is judged by its own probe's readings and its own limits. A reading is safe exactly when
   it's high enough and fresh enough. Every reading that a poll finds is noted, a lower one always
   takes effect, and only a newer one can raise the level.
+- Within a run, a pause for low oxygen only ends with a safe level that's dated after the latest time
+  at which any of its low ones could have been measured.
 - The meal that's being served is the one that began last today, while its window is open.
 - Only tested: that the blower isn't told the pen and amount before that check, and is told at once
   after it. So are polling the probes, reading and dating their replies, working out when meals and

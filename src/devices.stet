@@ -28,15 +28,16 @@ pub Undated is Shown {
 }
 
 pub fn read_probe(probe: web.Site) -> Reading {
-  // The age counts back from when the probe was asked, so a slow reply can't make it look fresher.
   asked = Instant.now()
   request = web.Request { timeout: probe_timeout, max_body: max_probe_reply_bytes }
   response = web.Client { site: probe }.request("/", request)
+  arrived = Clock.monotonic()
   reply = response.parse_json<ProbeReply>() catch cause {
-    fail Undated { reading: Reading.undated(response.parse_json<LevelOnly>().mg_per_l), cause }
+    level = response.parse_json<LevelOnly>().mg_per_l
+    fail Undated { reading: Reading.undated(level, arrived), cause }
   }
 
-  Reading { level: reply.mg_per_l, measured: asked.minus(reply.age_seconds) }
+  Reading.aged(reply.mg_per_l, reply.age_seconds, asked, arrived)
 }
 
 // ## Blowers

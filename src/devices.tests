@@ -7,7 +7,8 @@ fn reading_from(status: u16, body: Str) -> Reading {
 test "a probe's reading is dated by its age" {
   asked = Instant.now()
   reading = reading_from(200, `{"mg_per_l": 7.25, "age_seconds": 12.5, "celsius": 9}`)
-  expect reading == Reading { level: 7.25, measured: asked.minus(12.5s) }
+  expect reading
+    == Reading { level: 7.25, measured: asked.minus(12.5s), measured_by: Clock.monotonic() - 12.5s }
 }
 
 test "a reading from ages ago is just stale" {

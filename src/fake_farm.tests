@@ -78,9 +78,9 @@ const time_in_transit = 100ms  // A reading and a pulse may cross on the network
 
 pub shared type FakeFarm {
   pub setup: Setup = Setup {},
-  pub pipes: Map<Text, Pipe> = Map(),  // A pipe that isn't listed is clear.
-  pub polls: Map<Text, Int> = Map(),   // how many each probe has had
-  pub probe_delay: Duration = 0s,      // how long a probe takes to answer
+  pub pipes: Map<Text, Pipe> = Map(),        // A pipe that isn't listed is clear.
+  pub polls: Map<Text, Int> = Map(),         // how many each probe has had
+  pub probe_delay: Duration = 0s,            // how long a probe takes to answer
   pub last_answer: Moment = Moment.epoch(),  // when the latest poll is answered
   pub refused_at: List<Moment> = [],
   pub blown: List<Blown> = [],

@@ -2,7 +2,7 @@
 import tasks
 import ./devices
 import ./farm { Pen }
-import ./oxygen { Instant, Reading, Verdict }
+import ./oxygen { Instant, Limits, Reading, Verdict }
 
 pub shared port Readings = LatestReadings { note, latest }
 
@@ -10,14 +10,14 @@ pub type LatestReadings { by_pen: Map<Text, Reading> }
 
 pub fn LatestReadings.new() -> LatestReadings { LatestReadings { by_pen: Map() } }
 
-pub fn LatestReadings.note(edit self, pen: Str, reading: Reading) {
+pub fn LatestReadings.note(edit self, pen: Str, reading: Reading, limits: Limits) {
   // A reading is weighed against this pen's last one, and touches no other pen.
-  claim identical(@latest(pen), oxygen.combine((old self).latest(pen), reading))
+  claim identical(@latest(pen), oxygen.combine((old self).latest(pen), reading, limits))
   claim every other: Text {
     other == pen or identical(@latest(other), (old self).latest(other))
   }
 
-  @by_pen[pen] = oxygen.combine(@latest(pen), reading)
+  @by_pen[pen] = oxygen.combine(@latest(pen), reading, limits)
 }
 
 pub fn LatestReadings.latest(self, pen: Str) -> Reading? { @by_pen.get(pen) }
@@ -58,21 +58,23 @@ pub fn watch(pen: Pen, interval: Duration) {
 }
 
 fn poll(pen: Pen) {
-  // A pen's readings come from its own probe.
-  claim before Readings.note(name, noted) { name == pen.name and is_from_probe(pen, noted) }
+  // A pen's readings come from its own probe, and are weighed by its own limits.
+  claim before Readings.note(name, noted, limits) {
+    name == pen.name and is_from_probe(pen, noted) and identical(limits, pen.oxygen_limits)
+  }
 
   // No level that it gives is passed over, even one that can't be dated.
-  claim after devices.read_probe(_) returned reading { Readings.note(pen.name, reading) called }
+  claim after devices.read_probe(_) returned reading { Readings.note(pen.name, reading, _) called }
   claim after devices.read_probe(_) failed devices.Undated(undated) {
-    Readings.note(pen.name, undated.reading) called
+    Readings.note(pen.name, undated.reading, _) called
   }
 
   reading = devices.read_probe(pen.probe) catch devices.Undated(undated) {
-    Readings.note(pen.name, undated.reading)
+    Readings.note(pen.name, undated.reading, pen.oxygen_limits)
     fail undated
   }
 
-  Readings.note(pen.name, reading)
+  Readings.note(pen.name, reading, pen.oxygen_limits)
 }
 
 spec fn is_from_probe(pen: Pen, noted: Reading) -> Bool {
