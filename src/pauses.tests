@@ -103,3 +103,37 @@ test "a slow reply doesn't make a low level seem older than a safe one" {
     Reply { is_low: false, age: :exact(5), delay: 0 },
   ])
 }
+
+// ## The log
+
+const safe_line = `"A1": oxygen is safe`
+const too_old_line = `"A1": paused, since the oxygen reading is too old`
+
+fn oxygen_lines(process: HostProcess) -> List<Text> {
+  log = process.stderr()
+  log.lines().filter(line => line.contains("oxygen")).map(line => "{line}")
+}
+
+test "a pause between two polls is logged, and so is its end" {
+  Peers.setup.meal_window = 60s
+  Peers.setup.pens[0].daily_ration = 3000
+  after_first_poll(:says(8.4, 58s), process => {
+    wait_until("07:59:59")
+    var wanted: List<Text> = [safe_line]
+    wait(2s)
+    for _ in 0..6 {
+      expect oxygen_lines(process) == wanted
+      wait(8s)
+      wanted.push(too_old_line)
+      expect oxygen_lines(process) == wanted
+      wait(2s)
+      wanted.push(safe_line)
+    }
+
+    wait(1m)
+    stop_feeding(process)
+    expect oxygen_lines(process) == wanted
+    missed = 3000 - Peers.pulses("A1").sum()
+    expect process.stderr().count("the meal at 08:00:00 ended {missed} g short") == 1
+  })
+}
