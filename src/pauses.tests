@@ -1,7 +1,8 @@
 // Scenes of how oxygen pauses end, and how they're logged. The farm is `one_pen`.
 import server/scenarios { HostProcess, Peers, wait }
 import ./fake_farm {
-  FakeFarm, Probe, one_pen, set_clock, start_feeding, stop_feeding, wait_until, with_farm,
+  FakeFarm, Probe, farm_time, give, one_pen, set_clock, start_feeding, stop_feeding, wait_until,
+  with_farm,
 }
 
 with scenarios, Peers = FakeFarm { setup: one_pen }
@@ -135,5 +136,47 @@ test "a pause between two polls is logged, and so is its end" {
     expect oxygen_lines(process) == wanted
     missed = 3000 - Peers.pulses("A1").sum()
     expect process.stderr().count("the meal at 08:00:00 ended {missed} g short") == 1
+  })
+}
+
+type PollSeconds = Int where 1 <= it <= 12
+type SecondsLeft = Int where -1 <= it <= 12
+type PulseCount = Int where 1 <= it <= 30
+
+test "whenever oxygen keeps a pen waiting, the log says so, and it never repeats itself" (
+  poll: PollSeconds,
+  fresh_for: SecondsLeft,
+  pulse_count: PulseCount,
+) {
+  set_time_limit(300s)
+  Peers.setup.poll_interval = 1s * poll
+  Peers.setup.pens[0].daily_ration = 100 * pulse_count
+  after_first_poll(:says(8.4, 60s - 1s * fresh_for), process => {
+    wait_until("08:00")
+    var last_activity = farm_time()
+    for _ in 0..60 {
+      wait(500ms)
+      if Peers.blown.size == pulse_count { break }
+      if Peers.blown.last() is some(pulse) { last_activity = max(last_activity, pulse.at + 1s) }
+
+      // An idle blower looks for work once a second.
+      (now, last_line) = (farm_time(), oxygen_lines(process).last())
+      fresh_until = Peers.last_answer + 1s * fresh_for
+      if now > max(last_activity, fresh_until) + 1.1s { expect last_line == too_old_line }
+      if Peers.last_answer + 100ms < now < fresh_until - 100ms { expect last_line == safe_line }
+    }
+
+    stop_feeding(process)
+    lines = oxygen_lines(process)
+    expect every i in 1..lines.size { lines[i] != lines[i - 1] }
+  })
+}
+
+test "a pause between polls isn't logged if it keeps back no pulse" {
+  after_first_poll(:says(8.4, 58s), process => {
+    expect give(each("--hold A1", "--hand-fed A1 --grams 500")).exit_code == 0
+    wait_until("08:01")
+    stop_feeding(process)
+    expect oxygen_lines(process) == [safe_line]
   })
 }
