@@ -59,6 +59,8 @@
   pause. An age makes no sense if it isn't a number, is negative or reaches back before 1970.
 - An age counts back from when the probe was asked, to judge whether a reading is fresh or newer. To
   judge whether a later one ends its pause, a low level's counts back from when the reply arrived.
+- A pause that a poll finds is always logged, and so is a change in its reason. One that begins and
+  ends between polls is only logged if it keeps back a pulse. Each is logged once, and so is its end.
 - Names that differ only in case are one pen, with one count for each day. The log and the report
   spell the name as the farm file now does. Any other new name is a new pen, with a full ration and
   no hold.

@@ -104,7 +104,7 @@ pub fn Feeder.take_turn(edit self, plan: Farm, records: Ledger) -> Outcome? {
   if @check_hold(records) { return none }
 
   serving = try plan.calendar.serving(@pen.meals, now)
-  if Clock.monotonic() < @next_try or not may_start(@pen, serving, plan) { return none }
+  if Clock.monotonic() < @next_try or is_stopping() { return none }
   sent = @serve(serving, plan, records) catch e {
     Log.line("{@pen.name}: not fed, since the ledger can't be kept: {e}")
     @back_off()
@@ -187,10 +187,11 @@ fn Feeder.serve(edit self, serving: Serving, plan: Farm, records: Ledger) -> Pul
   pulse
 }
 
+// This is only asked of a pulse that's owed, since it logs a pause that keeps one back.
 fn may_start(pen: Pen, serving: Serving, plan: Farm) -> Bool {
   plan.calendar.serving(pen.meals, Clock.now()) == serving
-    and monitor.verdict(pen) is :safe
     and not is_stopping()
+    and monitor.allows_pulse(pen)
 }
 
 // This has a name of its own so that a claim can ask about it.
@@ -315,6 +316,7 @@ fn feed_pulse(
   by_hand = tasks.uncanceled(forever, () => records.load_hand_feed(pen.name, serving.date))
   var charged = copy tally
   grams = try charged.charge(serving.meal, pen.pulse_grams, pen.daily_ration, by_hand)
+  if not may_start(pen, serving, plan) { return none }
   tasks.uncanceled(forever, () => records.save(pen.name, serving.date, charged))
 
   call = devices.connect(blower, pen.name, grams, plan.pulse_timeout)

@@ -1,14 +1,14 @@
-// Polls the probes, and keeps each pen's latest reading for the blowers' tasks.
+// Polls the probes, keeps each pen's latest reading for the blowers' tasks, and logs its pauses.
 import tasks
 import ./devices
 import ./farm { Pen }
 import ./oxygen { Instant, Limits, Reading, Verdict }
 
-pub shared port Readings = LatestReadings { note, latest }
+pub shared port Readings = LatestReadings { note, latest, last_logged, mark_logged }
 
-pub type LatestReadings { by_pen: Map<Text, Reading> }
+pub type LatestReadings { by_pen: Map<Text, Reading>, logged: Map<Text, Verdict> }
 
-pub fn LatestReadings.new() -> LatestReadings { LatestReadings { by_pen: Map() } }
+pub fn LatestReadings.new() -> LatestReadings { LatestReadings { by_pen: Map(), logged: Map() } }
 
 pub fn LatestReadings.note(edit self, pen: Str, reading: Reading, limits: Limits) {
   // A reading is weighed against this pen's last one, and touches no other pen.
@@ -22,6 +22,14 @@ pub fn LatestReadings.note(edit self, pen: Str, reading: Reading, limits: Limits
 
 pub fn LatestReadings.latest(self, pen: Str) -> Reading? { @by_pen.get(pen) }
 
+pub fn LatestReadings.last_logged(self, pen: Str) -> Verdict? { @logged.get(pen) }
+
+pub fn LatestReadings.mark_logged(edit self, pen: Str, logged: Verdict) {
+  claim identical(@by_pen, old @by_pen)
+
+  @logged[pen] = logged
+}
+
 pub fn verdict(pen: Pen) -> Verdict {
   // A pen is judged by its own reading and its own limits, at the present time.
   claim any Readings.latest(name) returned latest {
@@ -32,10 +40,24 @@ pub fn verdict(pen: Pen) -> Verdict {
   oxygen.judge(Readings.latest(pen.name), pen.oxygen_limits, Instant.now())
 }
 
+// Returns whether a pulse that's due may go. A reading can grow too old and be replaced between two
+// of `watch`'s looks, so this logs a pause that hasn't been. The next poll logs its end.
+pub fn allows_pulse(pen: Pen) -> Bool {
+  current = verdict(pen)
+  if current is :safe { return true }
+  if Readings.last_logged(pen.name) is none | some(:safe) { log_verdict(pen, current) }
+  false
+}
+
+fn log_verdict(pen: Pen, current: Verdict) {
+  Readings.mark_logged(pen.name, current)
+  Log.line("{pen.name}: {current.description}")
+}
+
 // Polls one pen's probe until the task is canceled. A poll that fails leaves the last reading to
 // grow stale. Only changes are logged, since a probe may be dead for days.
 pub fn watch(pen: Pen, interval: Duration) {
-  var logged: Verdict? = none, was_failing = false
+  var was_failing = false
   loop {
     failure: LogLine? = {
       poll(pen)
@@ -51,8 +73,7 @@ pub fn watch(pen: Pen, interval: Duration) {
 
     was_failing = failure is not none
     current = verdict(pen)
-    if logged != current { Log.line("{pen.name}: {current.description}") }
-    logged = current
+    if Readings.last_logged(pen.name) != current { log_verdict(pen, current) }
     if tasks.sleep(interval) is not :woke { return }
   }
 }
