@@ -1,5 +1,5 @@
 // Tests of the farm file. feeding.tests has those of a farm at work.
-import server/scenarios { CommandResult, run_command }
+import server/scenarios { CommandResult, run_command, start_command }
 
 with scenarios
 
@@ -58,4 +58,26 @@ test "one farm can't have both A1 and a1, even on different blowers" {
   result = run_with_farm(small_farm.replace(`"A"`, `"A1"`).replace(`"B"`, `"a1"`))
   expect result.exit_code == 2 and result.stdout == ""
   expect result.stderr.contains(`"a1" is listed twice`)
+}
+
+// Pen B7's readings may be 9 s old, and its probe is polled every 10 s.
+const seldom_polled = `
+  {"time_zone": "UTC", "blowers": [
+    {"name": "north", "url": "http://north.test/pulse", "pens": [
+      {"name": "A1", "probe_url": "http://probes.test/A1", "meal_times": ["08:00"],
+       "pulse_grams": 100, "daily_ration_grams": 500,
+       "min_oxygen_mg_per_l": 6.5, "max_reading_age_seconds": 60},
+      {"name": "B7", "probe_url": "http://probes.test/B7", "meal_times": ["08:00"],
+       "pulse_grams": 100, "daily_ration_grams": 800,
+       "min_oxygen_mg_per_l": 6.5, "max_reading_age_seconds": 9}]}]}
+  `
+
+test "a run refuses a pen whose readings can't last until the next poll, but commands work" {
+  files: [(Str, [u8])] = [("farm.json", seldom_polled), ("data/a1.hold", "")]
+  scenarios.run(main, autostart: false, files: files, () => {
+    run = start_command("farm.json --ledger {each("data", "dta")}")
+    expect run.wait_for_exit(1s) == 2 and run.stdout() == "" and run.stderr().contains("B7")
+    expect run_command("farm.json --ledger data --hold b7")
+      == CommandResult { stdout: "B7: held\n" }
+  })
 }
