@@ -149,6 +149,11 @@ fn main() -> u8 {
     any load_farm returned plan { grace >= plan.pulse_timeout }
   }
 
+  // A farm is only run if each pen's readings can last from one poll to the next.
+  claim before feed_and_report(plan, _) {
+    every pen in plan.pens() { plan.poll_interval <= pen.oxygen_limits.max_age }
+  }
+
   options = cli.read<Options>("penfeed") catch e { return cli.report(e) }
   plan = load_farm() catch e {
     return match e {
