@@ -97,7 +97,7 @@ demo/farm.json is an example. It's read once, at the start.
 |-|-|
 | `time_zone` | Such as `Europe/Oslo`. Meal times and days go by it |
 | `meal_window_seconds` | How long a meal is served and retried for. The default is 3600 |
-| `poll_seconds` | The wait between polls of a probe. The default is 10 |
+| `poll_seconds` | The wait between polls of a probe. The default is 10. A run won't start if it's above a pen's `max_reading_age_seconds`, though the commands still work |
 | `pulse_timeout_seconds` | The longest that a pulse can take. The default is 30 |
 | `blowers` | Each has a `name`, a `url` and its `pens` |
 
@@ -218,6 +218,7 @@ Nothing here covers files in the ledger that are edited or deleted during a run,
 - Each pen has the ration, pulse size and oxygen limits of its own entry, and meals that add up to
   that ration. No two pens have exactly the same name. The window, poll interval and timeout are the
   file's.
+- A farm is only run if the wait between polls is within every pen's limit on a reading's age.
 - Only tested: that a farm with both `A1` and `a1` is refused, parsing the file, its URLs, meal times
   and time zone, the even split into meals, and that the farm that's run is the one that was read.
 

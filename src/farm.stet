@@ -35,6 +35,15 @@ pub type Name = Text
 
 pub fn Farm.pens(self) -> List<Pen> { @blowers.flat_map(blower => copy blower.pens) }
 
+// A pen whose readings are too old before each next poll would spend its meals paused. This isn't
+// part of `FarmFile.check`, since staff have to be able to give commands whatever the polling.
+pub fn Farm.check_polling(self) {
+  claim succeeds == every pen in @pens() { @poll_interval <= pen.oxygen_limits.max_age }
+
+  pen = @pens().first_where(pen => @poll_interval > pen.oxygen_limits.max_age) else return
+  fail settings.invalid("poll_seconds", "it's above the max_reading_age_seconds of {pen.name}")
+}
+
 // ## The file's format
 
 type Period = time.Seconds where it >= 1s, "must be at least 1"

@@ -165,6 +165,7 @@ fn main() -> u8 {
   asked = options.command(plan) catch e { return cli.report(e) }
   if asked is some(command) { return commands.run(command, plan, options.ledger.path()) }
 
+  plan.check_polling() catch e { return settings.report(e) }
   records = Ledger.open(options.ledger.path()) catch e {
     if e.reason is :busy {
       return io.report(1, "penfeed: another run is using this ledger")

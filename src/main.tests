@@ -81,3 +81,9 @@ test "a run refuses a pen whose readings can't last until the next poll, but com
       == CommandResult { stdout: "B7: held\n" }
   })
 }
+
+test "a pen's readings may last exactly until the next poll" {
+  result = run_with_farm(seldom_polled.replace(`"UTC",`, `"UTC", "poll_seconds": 9,`))
+  expect result.exit_code == 1 and result.stdout == ""
+  expect result.stderr.contains("can't open the ledger")  // The farm file got past its checks.
+}
