@@ -128,6 +128,16 @@ test "so does hand feed that leaves no room for it, and a smaller pulse follows"
   })
 }
 
+test "hand feed isn't said to pass the ration because of a pulse that's then called off" {
+  while_connecting(process => {
+    warning = give("--hand-fed C --grams 1970").stderr
+    expect warning.contains("that may be 70 g past its daily ration")
+    wait(1m)
+    stop_feeding(process)
+    expect process.stdout().contains("C: 0 g in this run, 1970 g of 2400 g")
+  })
+}
+
 test "a hold that comes too late to stop a pulse doesn't succeed until that has started" {
   while_connecting(process => {
     // The last check reads this file after it has found no hold.
