@@ -237,6 +237,31 @@ test "a wrong entry is taken back in parts, with a warning while the pen is past
   })
 }
 
+type Hundreds = Int where 0 <= it <= 5
+type Excess = Int where -1 <= it <= 1
+
+test "a warning is only certain if the pen is past its ration without its unconfirmed feed" (
+  unconfirmed: Hundreds,
+  hundreds_past: Hundreds,
+  grams_past: Excess,
+) {
+  (doubtful, excess) = (100 * unconfirmed, 100 * hundreds_past + grams_past)
+  with_old_ledger(() => {
+    write_count("2027-03-01.B7", 500, 500 - doubtful)
+    wanted = if excess <= 0 {
+      ""
+    } else if excess > doubtful {
+      "\"B7\": warning: that's {excess} g past its daily ration\n"
+    } else {
+      "\"B7\": warning: that may be {excess} g past its daily ration\n"
+    }
+
+    expect give("--hand-fed B7 --grams {300 + excess}").stderr == wanted
+    _ = give("--hand-fed B7 --grams 1000")
+    expect give("--take-back B7 --grams 1000").stderr == wanted
+  })
+}
+
 test "pulses aren't taken back, confirmed or not, and a refusal changes nothing" {
   with_old_ledger(() => {
     write_count("2027-03-01.A1", 300, each(0, 300))
