@@ -96,6 +96,7 @@
   count.
 - A pulse that hand feed has made too large is called off before it starts, and a smaller one follows.
 - The warning about the ration comes whenever an entry or a take-back leaves the day's total above it.
+  It says `that may be` if the excess is no more than the day's unconfirmed feed.
 - An amount above 2^63 - 1 is a bad one, and an entry that would take a day's hand feed past that
   isn't saved.
 - A count is unknown if its pulses or its hand feed can't be read. Its line still ends in `, held`

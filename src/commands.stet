@@ -80,11 +80,14 @@ fn take_back(pen: Pen, grams: Portion, plan: Farm, records: Ledger) -> Text {
   describe_new_count(pen, count, records)
 }
 
-// Warns if the count is past the ration, and returns the pen's status line.
+// Warns if the count is past the ration, and returns the pen's status line. An unconfirmed pulse
+// may yet be refused or called off.
 fn describe_new_count(pen: Pen, count: Count, records: Ledger) -> Text {
   excess = count.fed_grams() - pen.daily_ration
-  if excess > 0 {
+  if excess > count.pulses.unconfirmed_grams() {
     Log.line("{pen.name}: warning: that's {excess} g past its daily ration")
+  } else if excess > 0 {
+    Log.line("{pen.name}: warning: that may be {excess} g past its daily ration")
   }
 
   report.status_line(pen, count, is_held(pen, records))

@@ -166,7 +166,7 @@ test "entries add up under any spelling, and only one that passes the ration bri
     write_file("farm.json", three_pens.farm_file().replace("A1", "a1"))
     expect give("--hand-fed A1 --grams 100")
       == CommandResult { stdout: "a1: 500 g of 500 g (100 g unconfirmed, 300 g by hand) today\n" }
-    expect give("--hand-fed A1 --grams 1").stderr.contains("1 g past its daily ration")
+    expect give("--hand-fed A1 --grams 1").stderr.contains("may be 1 g past its daily ration")
   })
 }
 
