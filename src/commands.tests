@@ -144,6 +144,17 @@ test "a hold or a release that has succeeded outlasts any fault" {
   })
 }
 
+test "a hold that fails says that the pen is held exactly if it got that far" {
+  (denied, is_held) = each(("ledger/a1.hold", false), ("ledger/a1.lock", true))
+  with_old_ledger(() => {
+    main_host().edit_disk(disk => disk.denied = [denied])
+    result = give("--hold A1")
+    main_host().edit_disk(disk => disk.denied = [])
+    expect_refusal(result, 1, if is_held { "is held, but a pulse may" } else { "can't save" })
+    expect give("--status").stdout.contains(", held") == is_held
+  })
+}
+
 // ## Hand feed
 
 test "hand feed is recorded for a held pen, and past its ration" {
