@@ -103,8 +103,9 @@
   if the pen is. A hold that can't be read is explained on standard error, and isn't a failure.
 - A command that's given any option twice exits with 2.
 - A hold, hand feed or a take-back waits up to 30 s for other commands on its pen, and for a pulse
-  that's just starting, and then fails. The pen then stays held, but no feed is recorded or taken
-  back. A pulse waits up to 1 s for a command, and then counts it as trouble with the ledger.
+  that's just starting, and then fails. No feed is then recorded or taken back. A hold says that the
+  pen is held, but that a pulse may yet start. A pulse waits up to 1 s for a command, and then counts
+  it as trouble with the ledger.
 - A command whose line can't be printed exits with 1, and says that any change was made.
 - No report is promised while the ledger's disk hangs.
 - A signal before the farm file and the ledger have been opened ends the program with no report. So

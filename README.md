@@ -72,7 +72,9 @@ it's within the day's total.
 
 The exit code is 2 for a bad option or an unknown pen. It's 1 if the ledger isn't there, a change
 can't be saved, a count can't be read or there's too little to take back. A failing disk may have
-taken the change even so, so look at `--status` before you enter or take back feed again.
+taken the change even so, so look at `--status` before you enter or take back feed again. A hold
+also exits with 1 if it gives up on a busy pen. It then says that the pen is held, but that a pulse
+may yet start.
 
 ## Limits to know of
 

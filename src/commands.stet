@@ -2,7 +2,7 @@
 import io
 import time { Date }
 import ./farm { Farm, Pen }
-import ./ledger { Ledger }
+import ./ledger { Ledger, PulseMayStart }
 import ./ration { Count, Portion, Tally }
 import ./report
 
@@ -25,7 +25,14 @@ pub fn run(command: Command, plan: Farm, folder: Path) -> u8 {
 
   line = match command {
     :hold(pen) => {
-      records.hold(pen.name) catch e { return report_failed_save(e) }
+      records.hold(pen.name) catch e {
+        return match e {
+          io.Error(cause) => report_failed_save(cause)
+          PulseMayStart(held) =>
+            io.report(1, "penfeed: {pen.name} is held, but a pulse may yet start: {held.cause}")
+        }
+      }
+
       "{pen.name}: held\n"
     }
     :release(pen) => {

@@ -319,6 +319,9 @@ pub fn Ledger.hold_on(self, pen: Str) -> Hold {
   hold
 }
 
+// The hold has been saved, but a pulse that was cleared before then couldn't be waited for.
+pub data PulseMayStart { cause: io.Error }
+
 // Once this has returned, no pulse starts, and the hold survives a power cut.
 pub fn Ledger.hold(self, pen: Str) {
   // It has had the pen's lock, and only after the hold was safely on the disk.
@@ -335,7 +338,7 @@ pub fn Ledger.hold(self, pen: Str) {
   io.save_new(file, "") catch io.Error { reason: :exists, .. } { io.sync_parent(file) }
 
   // This waits for a pulse that was cleared before the file was there.
-  pen_lock = @lock_pen(pen, command_wait)
+  pen_lock = @lock_pen(pen, command_wait) catch cause { fail PulseMayStart { cause } }
   _ = take pen_lock
 }
 

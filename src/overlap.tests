@@ -43,7 +43,7 @@ test "a hold that can't rule out a pulse ends with 1, and leaves the pen held" {
     with_a_locked(() => {
       hold = start_command("farm.json --ledger ledger --hold A")
       expect hold.wait_for_exit(31s) == 1 and hold.stdout() == ""
-      expect hold.stderr().contains(`"A" is held, but a pulse may yet start`)
+      expect hold.stderr().contains("A is held, but a pulse may yet start")
       expect not hold.stderr().contains("can't save")
       expect give("--status").stdout.starts_with("A: 0 g of 2400 g today, held\n")
     })
