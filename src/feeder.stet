@@ -134,12 +134,14 @@ pub fn Feeder.end_meals(edit self, calendar: Calendar, now: Moment, records: Led
 // Returns whether the pen is held, or has to be taken as held, and logs any change.
 fn Feeder.check_hold(edit self, records: Ledger) -> Bool {
   hold = records.hold_on(@pen.name)
-  has_ledger = hold is not :no_ledger(_)
-  if @had_ledger and not has_ledger { Log.line("{@pen.name}: {hold}") }
-  if has_ledger and not @had_ledger { Log.line("{@pen.name}: the ledger is back") }
-  @had_ledger = has_ledger
-  if not has_ledger { return true }
+  if hold is :no_ledger(cause) {
+    if @had_ledger { Log.line("{@pen.name}: not fed, since {cause}") }
+    @had_ledger = false
+    return true
+  }
 
+  if not @had_ledger { Log.line("{@pen.name}: the ledger is back") }
+  @had_ledger = true
   if hold.is_held() != @was_held { Log.line("{@pen.name}: {hold}") }
   @was_held = hold.is_held()
   @was_held

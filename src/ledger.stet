@@ -297,7 +297,7 @@ pub Hold is Shown {
       :released => "released"
       :held => "held"
       :unreadable(cause) => "held, since its hold can't be read: {cause}"
-      :no_ledger(cause) => "not fed, since {cause}"
+      :no_ledger(cause) => "taken as held, since {cause}"
     }
   }
 }
