@@ -1,10 +1,11 @@
 # Notes
 
 ## Open questions about the spec
-- **Should `--take-back` ever take off feed that the blowers sent?** Its ticket refuses only an amount
-  above the day's total. But one above the day's hand feed would uncount pulses, and a run would send
-  that feed again, past the ration. That breaks rules 1 and 3, so it's refused too: it exits with 1
-  and takes nothing back, even if the pulses are unconfirmed.
+- **Should a low pause outlast a restart?** Rule 16 is kept within a run. Readings aren't saved, so a
+  new run goes by the first that it gets, even one that was measured before the last run's low level.
+- **How large an age makes no sense?** Only one that reaches back before 1970 is taken that way. A low
+  level that claims to be a day old is believed to be, so a later measurement ends its pause, even one
+  from before it arrived.
 
 ## Rules that must always hold
 1. No pulse takes a pen past its daily ration, with recorded hand feed included, whatever is retried,
@@ -68,13 +69,14 @@
   counted once. A file that's put there under another spelling during a run counts from the next.
 - A pen isn't fed while any of its files for the day can't be read, or its own can't be saved. A
   damaged file is left for the manager to mend or delete. Its total has to cover its meals and what
-  was confirmed. Files whose sum is too large to count are taken as damaged.
+  was confirmed. Files whose sum is too large to count are taken as damaged. But a run that has read a
+  pen's count of pulses goes by that, and may write its own over later damage.
 - A ledger is in place while its path leads to the folder that was opened, where that was or through
   a link that's left in its place. One that's moved with the run's working folder is missing.
 - A run logs that its ledger has gone, or is back, once for each pen, at the pen's next turn. No hold
   can be read in between, so a report then shows every pen as held.
 - A pulse that's under way when the ledger goes is settled in the folder that the run started on.
-- A command whose ledger goes while it's working can't read a count, and records no feed.
+- A command that finds its ledger gone as it reads a count treats that count as unreadable.
 - A count that's a symbolic link can't be read.
 - A crash or a failed save can leave a pulse counted as unconfirmed though it was never sent.
 - The ledger knows a meal by its time, so a moved meal is served again, as far as the day's ration
@@ -89,6 +91,8 @@
   that's undone before then isn't logged. A held pen's meals are logged as short, like any others.
 - Hand feed belongs to the day and the meal in which it's recorded, by the command's farm file. What
   goes past that meal, or is given between meals, comes off the end of the day's ration.
+- Only hand feed can be taken back, and never a pulse, even an unconfirmed one. An amount above the
+  day's hand feed takes nothing back, and exits with 1.
 - A take-back goes by the day and the meal in which it's given, in the same way. What the open meal's
   hand feed doesn't cover comes off what was entered between meals, and then off the other meals',
   the most recent first.

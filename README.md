@@ -31,6 +31,7 @@ takes an empty folder for a new ledger, so don't put `mkdir` in a script that st
 If the folder is moved, deleted or replaced during a run, even by a copy, the run feeds nothing and
 logs why. It carries on if that same folder comes back. If it's stopped first, it reports each day's
 total as unknown and each pen as held, and exits with 1. To move the ledger for good, stop the run first.
+A move to another disk deletes the files one by one, holds included, before the folder is missed.
 
 Names that differ only in case, as `A1` and `a1` do, are one pen. Its count is the sum of the day's
 files under all of them, so keep each of today's files. Those of past days may be deleted, which makes
@@ -51,7 +52,7 @@ in the ledger.
 |-|-|
 | `--hold A1` | Once it has printed `A1: held`, no pulse starts for that pen. **One that has started runs to its end,** which can take the whole pulse timeout |
 | `--release A1` | Ends the hold, as nothing else does. The pen gets what's left of the meal being served |
-| `--hand-fed A1 --grams 200` | Records feed that has been given. It counts toward today's ration and any open meal. Going past the ration brings a warning |
+| `--hand-fed A1 --grams 200` | Records feed that has been given. It counts toward today's ration and any open meal. Going past the ration brings a warning, which says `may be` if unconfirmed feed could account for it |
 | `--take-back A1 --grams 1800` | Takes hand feed that was entered by mistake off today's count, and prints the pen's status line. It warns if that's still past the ration. A held or paused pen stays so |
 | `--status` | Prints each pen's count for today, and changes nothing |
 | `--status --date 2027-01-05` | The same for that day, with no ration or hold |
@@ -78,6 +79,12 @@ may yet start.
 
 ## Limits to know of
 
+- **Deleting today's count, even a damaged one, can bring a second ration.** So can using an outdated
+  copy of the ledger. That includes the original, once a run has fed from a copy of it.
+- **A blower must not begin its answer before its pulse is over,** or it could be asked to serve the
+  next pen at the same time.
+- **A restart forgets the oxygen readings.** A new run feeds on any reading that's fresh and safe, even
+  one from before a low level that the last run saw.
 - **A renamed pen leaves its hold behind,** and so is fed, unless only the case of its name has
   changed. Hold it under its new name before you start a run with that, and keep holding the old
   name until the old run has stopped.
@@ -115,12 +122,13 @@ demo/farm.json is an example. It's read once, at the start.
 ## The devices
 
 **A probe** answers a GET of its URL with `{"mg_per_l": 8.4, "age_seconds": 3}`, where the age is the
-time since it measured.
+time since it measured. A low level pauses the pen even if its age is missing or makes no sense. Only a
+fresh, safe reading that was measured after that level arrived then ends the pause.
 
-**A blower** gets a POST of `{"pen": "A1", "grams": 500}`, and answers when the pulse is over. It has
-to finish or drop the pulse within `pulse_timeout_seconds` of its being sent. The pen is checked once
-more between the request's headers and its body, so a request may end without one. The blower must
-then do nothing.
+**A blower** gets a POST of `{"pen": "A1", "grams": 500}`, and only begins its answer when the pulse
+is over. It has to finish or drop the pulse within `pulse_timeout_seconds` of its being sent. The pen
+is checked once more between the request's headers and its body, so a request may end without one. The
+blower must then do nothing.
 
 | Answer | The pulse is | What follows |
 |-|-|-|
@@ -145,7 +153,7 @@ Nothing here covers files in the ledger that are edited or deleted during a run,
 
 **A missing or replaced ledger**
 - Each pulse's last check includes finding that the ledger's path still leads to the folder that the
-  run has open. No count is believed, and no pen is taken as released, without the same check.
+  run has open. No count is read, and no pen is found to be released, without the same check.
 - Only tested: that a missing ledger is refused and isn't created, that one which is moved with the
   working folder is noticed, that nothing is written to a folder that takes its place, and that the run
   carries on when it's back.
