@@ -97,6 +97,15 @@ may yet start.
 - **A hung disk means no report.** If the ledger's disk never answers, all feeding stops too.
 - **Two host names for one blower are taken for two blowers,** so it could be asked to serve two pens
   at once. List each blower once, with all of its pens.
+- **A low level is passed over if its reply takes over 5 s, isn't JSON or has an error status.** The
+  last reading then stands until it's too old.
+- **A restart waits only its own pulse timeout,** even if the last run's was longer. Each blower is
+  left alone for that long at the start, in case a killed run left it busy.
+- **Pulses that go unanswered take much of a blower's time from its other pens.**
+- **A meal that ends between two runs isn't logged as short.**
+- **A change whose line can't be printed exits with 1, though it was made.** It says so on standard
+  error.
+- **Under `umask 077`, the files that a command makes are private to its user.**
 
 ## The farm file
 
