@@ -1,10 +1,10 @@
 // Scenes in Nuuk, where the clocks go from 23:00 on 2027-03-27 straight to midnight. Pen A1 has
 // meals of 500 g at 08:00 and 23:30.
-import time
 import server/scenarios { Peers, wait }
 import ./fake_farm {
-  FakeFarm, PenSetup, Setup, farm_time, set_clock, start_feeding, stop_feeding, with_farm,
+  FakeFarm, PenSetup, Setup, run_past, set_clock, start_feeding, stop_feeding, with_farm,
 }
+import ./fixtures { moment }
 
 const nuuk = Setup {
   time_zone: "America/Nuuk",
@@ -23,14 +23,6 @@ const nuuk = Setup {
 with scenarios, Peers = FakeFarm { setup: nuuk }
 
 const lost_meal = `"A1": the meal at 23:30:00 ended 500 g short`
-
-fn moment(text: Str) -> Moment { time.parse(text) else panic("a bad time") }
-
-// A long wait passes in jumps, so this one slows down for the 10 minutes after `text`.
-fn run_past(text: Str) {
-  wait(moment(text) - farm_time())
-  wait(10m)
-}
 
 fn grams_in_ten_minutes(from: Str) -> Int {
   Peers.blown.sum(pulse => if 0s <= pulse.at - moment(from) < 10m { pulse.grams } else { 0 })

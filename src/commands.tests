@@ -5,6 +5,7 @@ import server/scenarios {
   set_disk_fault, start_command, write_file,
 }
 import ./fake_farm { FakeFarm, PenSetup, Setup, give, set_clock, with_farm }
+import ./fixtures { count_json }
 
 const three_pens = Setup {
   pens: [
@@ -17,10 +18,7 @@ const three_pens = Setup {
 with scenarios, Peers = FakeFarm { setup: three_pens }
 
 fn write_count(name: Str, fed: Int, confirmed: Int) {
-  write_file(
-    "ledger/{name}.json",
-    "\{\"fed_grams\":{fed},\"confirmed_grams\":{confirmed},\"grams_by_meal\":\{\"08:00:00\":{fed}\}\}\n",
-  )
+  write_file("ledger/{name}.json", count_json(fed, confirmed, [("08:00:00", fed)]))
 }
 
 // It's 2027-03-01, and the ledger has only what an earlier version saved on 2020-03-01.
@@ -188,8 +186,7 @@ test "hand feed goes to the day and the meal that the farm's own clock shows" {
       expect give("--hand-fed A1 --grams {grams}").exit_code == 0
     }
 
-    expect read_file("ledger/2027-01-06.a1.hand.json")
-      == `{"fed_grams":321,"confirmed_grams":321,"grams_by_meal":{"08:00:00":20}}` + "\n"
+    expect read_file("ledger/2027-01-06.a1.hand.json") == count_json(321, 321, [("08:00:00", 20)])
   })
 }
 
@@ -302,8 +299,7 @@ test "a take-back leaves the hold, other pens and other days alone, by the farm'
     _ = give("--hold A1")
     expect give("--take-back A1 --grams 5")
       == CommandResult { stdout: "A1: 315 g of 500 g (315 g by hand) today, held\n" }
-    expect read_file("ledger/2027-01-06.a1.hand.json")
-      == `{"fed_grams":315,"confirmed_grams":315,"grams_by_meal":{"08:00:00":15}}` + "\n"
+    expect read_file("ledger/2027-01-06.a1.hand.json") == count_json(315, 315, [("08:00:00", 15)])
     expect give("--status").stdout.contains(", held\nB7: 80 g of 800 g (80 g by hand) today\n")
     expect give("--status --date 2027-01-05").stdout.starts_with("A1: 70 g (70 g by hand) on")
   })

@@ -11,6 +11,7 @@ import server/scenarios {
 }
 import time
 import tzdata
+import ./fixtures { moment }
 import ./main
 import ./ration { Tally }
 
@@ -39,6 +40,9 @@ pub data Setup {
   ],
 }
 
+// The pulses of one meal of pen A, B or C.
+pub const whole_meal: List<Int> = [500, 500, 200]
+
 // A farm whose only pen has one meal, of five quick pulses.
 pub const one_pen = Setup {
   meal_window: 1h,
@@ -54,6 +58,19 @@ pub const one_pen = Setup {
       max_reading_age: 60s,
     },
   ],
+}
+
+// A farm whose pens share a blower. Each has 500 g a day, in one meal that lasts all day.
+pub fn all_day_farm(names: [Str]) -> Setup {
+  pens = names.map(name => PenSetup {
+    name,
+    blower: "north",
+    meal_times: ["00:00"],
+    pulse_grams: 100,
+    daily_ration: 500,
+  })
+
+  Setup { meal_window: 24h, pens }
 }
 
 fn Setup.pen(self, name: Str) -> PenSetup {
@@ -223,18 +240,23 @@ pub fn give(options: Str) -> CommandResult { run_command("farm.json --ledger led
 pub fn farm_time() -> Moment { Moment.from_ms(checkpoint().at) }
 
 // Sets the machine's clock to a time such as "2027-01-06T09:00:00Z".
-pub fn set_clock(to: Str) {
-  move_clock((time.parse(to) else panic("a bad time")) - farm_time())
-}
+pub fn set_clock(to: Str) { move_clock(moment(to) - farm_time()) }
 
-// How long it is until the clock next shows this time, such as "09:05".
+// How long it is until a time such as "2027-01-06T09:05:00Z", or until the clock next shows one
+// such as "09:05".
 pub fn time_until(clock_time: Str) -> Duration {
-  at = time.TimeOfDay.parse(clock_time) else panic("a bad time")
+  at = time.TimeOfDay.parse(clock_time) else return moment(clock_time) - farm_time()
   left = time.date(farm_time()).at(at) - farm_time()
   if left < 0s { left + 24h } else { left }
 }
 
 pub fn wait_until(clock_time: Str) { wait(time_until(clock_time)) }
+
+// A long wait passes in jumps, so this one slows down for the 10 minutes after `clock_time`.
+pub fn run_past(clock_time: Str) {
+  wait_until(clock_time)
+  wait(10m)
+}
 
 pub fn saved_tally(pen: Str, date: Str = "2027-03-01") -> Tally {
   saved = read_file("ledger/{date}.{pen}.json") else return Tally.new()

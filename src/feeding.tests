@@ -5,14 +5,10 @@ import server/scenarios {
 }
 import ./fake_farm {
   FakeFarm, Pipe, Probe, farm_time, give, saved_tally, start_feeding, stop_feeding, time_until,
-  wait_until, with_farm,
+  wait_until, whole_meal, with_farm,
 }
 
 with scenarios, Peers = FakeFarm {}
-
-const whole_meal: List<Int> = [500, 500, 200]
-
-fn pulses(pen: Str) -> List<Int> { Peers.pulses(pen) }
 
 // ## Meals
 
@@ -22,10 +18,10 @@ test "pens that share a blower take turns, and blowers work side by side" {
     wait_until("09:00:59")
     expect Peers.blown.is_empty()
     wait_until("09:01:02")
-    expect pulses("A") == [500] and pulses("B") == [] and pulses("C") == [500]
+    expect Peers.pulses("A") == [500] and Peers.pulses("B") == [] and Peers.pulses("C") == [500]
     wait_until("09:03")
     expect Peers.blown.map(pulse => copy pulse.pen).filter(pen => pen != "C").join("") == "ABABAB"
-    expect ["A", "B", "C"].all(pen => pulses(pen) == whole_meal)
+    expect ["A", "B", "C"].all(pen => Peers.pulses(pen) == whole_meal)
     stop_feeding(process)
   })
 }
@@ -37,7 +33,7 @@ test "each day has its own ration, even if the clock goes back to an earlier one
     for (jump, meals) in [(6h, 2), (18h, 3), (-24h, 3), (6h, 3), (24h, 4)] {
       move_clock(jump)
       wait(1m)
-      expect pulses("A").sum() == 1200 * meals
+      expect Peers.pulses("A").sum() == 1200 * meals
     }
 
     stop_feeding(process)
@@ -58,7 +54,7 @@ test "meals, rations and the report go by the farm's own clock" {
     wait_until("10:02")
     stop_feeding(second)
     expect second.stdout().contains("A: 1200 g in this run, 1200 g of 2400 g on 2027-03-01\n")
-    expect pulses("A") == whole_meal + whole_meal
+    expect Peers.pulses("A") == whole_meal + whole_meal
   })
 }
 
@@ -68,7 +64,9 @@ test "a meal's window is an hour unless the manager gives another" {
     move_clock(time_until("10:00:27"))
     process = start_feeding()
     wait(1m)
-    expect pulses("A") == [500] and pulses("B") == []  // B's turn would have come at 10:01:02.
+
+    // B's turn would have come at 10:01:02.
+    expect Peers.pulses("A") == [500] and Peers.pulses("B") == []
     stop_feeding(process)
   })
 }
@@ -104,7 +102,7 @@ test "a pulse whose meal closes while it's being saved is neither sent nor count
 test "a pulse whose day ends while it's being saved isn't added to the next day's ration" {
   with_farm(() => {
     feed_with_a_late_save(["23:59:58", "00:00"], "00:00")
-    expect ["A", "B", "C"].all(pen => pulses(pen) == whole_meal)
+    expect ["A", "B", "C"].all(pen => Peers.pulses(pen) == whole_meal)
     expect was_taken_back("A") and saved_tally("A", "2027-03-02").fed_grams == 1200
   })
 }
@@ -112,7 +110,7 @@ test "a pulse whose day ends while it's being saved isn't added to the next day'
 test "a pulse that's being saved when the next meal begins gives way to that meal" {
   with_farm(() => {
     feed_with_a_late_save(["09:59:58", "10:00"], "10:00")
-    expect ["A", "B", "C"].all(pen => pulses(pen) == whole_meal)
+    expect ["A", "B", "C"].all(pen => Peers.pulses(pen) == whole_meal)
     expect saved_tally("A").fed_grams == 1200
   })
 }
@@ -124,10 +122,12 @@ test "a pen with a low, old or missing reading waits for a safe one, while the o
     Peers.probes["A"] = each(Probe.reads(6.4), Probe.frozen(farm_time()), Probe.dead, Probe.hangs)
     process = start_feeding()
     wait_until("09:03")
-    expect pulses("A") == [] and pulses("B") == whole_meal and pulses("C") == whole_meal
+    expect Peers.pulses("A") == []
+      and Peers.pulses("B") == whole_meal
+      and Peers.pulses("C") == whole_meal
     Peers.probes["A"] = :reads(6.5)
     wait_until("09:04")
-    expect pulses("A") == whole_meal
+    expect Peers.pulses("A") == whole_meal
     stop_feeding(process)
   })
 }
@@ -152,7 +152,7 @@ test "a safe reading lasts until it's too old, once the probe has died" {
     wait_until("09:00:25")
     Peers.probes["A"] = :dead
     wait_until("09:03")
-    expect pulses("A") == [500] and pulses("B") == whole_meal
+    expect Peers.pulses("A") == [500] and Peers.pulses("B") == whole_meal
     stop_feeding(process)
   })
 }
@@ -165,10 +165,10 @@ test "a low reading stops a meal midway, and the rest isn't made up after its wi
     wait_until("09:09")
     Peers.probes.clear()
     wait_until("09:10")
-    expect pulses("A") == [500]
+    expect Peers.pulses("A") == [500]
     move_clock(5h + 50m)
     wait(1m)
-    expect pulses("A") == [500] + whole_meal
+    expect Peers.pulses("A") == [500] + whole_meal
     stop_feeding(process)
   })
 }
@@ -181,11 +181,11 @@ test "a low level pauses a pen even if its age makes no sense, and a safe one li
     wait_until("09:01:05")
     Peers.probes["A"] = :misdates(9.0)
     wait_until("09:03")
-    expect pulses("A") == [] and pulses("B") == whole_meal
+    expect Peers.pulses("A") == [] and Peers.pulses("B") == whole_meal
     expect process.stderr().count("can't be negative") == 1
     Peers.probes.clear()
     wait_until("09:04")
-    expect pulses("A") == whole_meal
+    expect Peers.pulses("A") == whole_meal
     stop_feeding(process)
   })
 }
@@ -197,11 +197,11 @@ test "a low reading that arrives while a pulse is being saved still stops it" {
     Peers.probes["C"] = :reads(4.0)
     set_disk_fault(:slow(8s))
     wait_until("09:02")
-    expect pulses("C") == []
+    expect Peers.pulses("C") == []
     set_disk_fault(:ok)
     Peers.probes.clear()
     wait_until("09:03")
-    expect pulses("C") == whole_meal
+    expect Peers.pulses("C") == whole_meal
     stop_feeding(process)
   })
 }
@@ -216,7 +216,7 @@ test "a refused pulse is retried less and less often, until the meal's window cl
     Peers.pipes.clear()
     wait_until("09:12")
     tries = copy Peers.refused_at
-    expect tries.size == 8 and pulses("C") == []
+    expect tries.size == 8 and Peers.pulses("C") == []
     for i, gap in [5s, 10s, 20s, 40s, 80s, 120s, 120s] {
       expect gap <= tries[i + 1] - tries[i] <= gap + 1.5s
     }
@@ -235,7 +235,7 @@ test "a confirmed pulse brings the wait back down to 5 s, and an unconfirmed one
     wait_until("09:01:39")
     Peers.pipes["C"] = :jammed
     wait_until("09:04")
-    expect pulses("C") == [500]
+    expect Peers.pulses("C") == [500]
     expect wanted <= Peers.refused_at[4] - Peers.refused_at[3] <= wanted + 1.5s
     stop_feeding(process)
   })
@@ -247,11 +247,11 @@ test "a jammed pipe or a dead blower holds up no other pen, and costs its own no
     set_peer("south", :down)
     process = start_feeding()
     wait_until("09:01:20")
-    expect pulses("A") == [] and pulses("B") == whole_meal and pulses("C") == []
+    expect Peers.pulses("A") == [] and Peers.pulses("B") == whole_meal and Peers.pulses("C") == []
     Peers.pipes.clear()
     set_peer("south", :ok)
     wait_until("09:03")
-    expect pulses("A") == whole_meal and pulses("C") == whole_meal
+    expect Peers.pulses("A") == whole_meal and Peers.pulses("C") == whole_meal
     stop_feeding(process)
   })
 }
@@ -264,7 +264,7 @@ test "a retry waits for safe oxygen too" {
     Peers.probes["C"] = :reads(4.0)
     Peers.pipes.clear()
     wait_until("09:03")
-    expect pulses("C") == []
+    expect Peers.pulses("C") == []
     stop_feeding(process)
   })
 }
@@ -274,7 +274,7 @@ test "an unconfirmed pulse counts as fed, and is waited out before the next pen'
     Peers.pipes["A"] = each(Pipe.hangs_up, Pipe.reports_an_error, Pipe.never_answers)
     process = start_feeding()
     wait_until("09:08")
-    expect pulses("A") == whole_meal and pulses("B") == whole_meal
+    expect Peers.pulses("A") == whole_meal and Peers.pulses("B") == whole_meal
     stop_feeding(process)
   })
 }
@@ -288,7 +288,7 @@ test "after a power cut in the middle of a pulse, the next run sends just the re
     power_loss()
     process = start_feeding()
     wait_until("09:03")
-    expect ["A", "B", "C"].all(pen => pulses(pen) == whole_meal)
+    expect ["A", "B", "C"].all(pen => Peers.pulses(pen) == whole_meal)
     stop_feeding(process)
   })
 }
@@ -302,7 +302,7 @@ test "a refused pulse costs the pen no feed after a power cut either" {
     Peers.pipes.clear()
     process = start_feeding()
     wait_until("09:03")
-    expect Peers.refused_at.size == 1 and pulses("C") == whole_meal
+    expect Peers.refused_at.size == 1 and Peers.pulses("C") == whole_meal
     stop_feeding(process)
   })
 }
@@ -316,7 +316,7 @@ test "a meal that's moved after it was eaten doesn't bring a second ration" {
       stop_feeding(process)
     }
 
-    expect pulses("A") == whole_meal + whole_meal
+    expect Peers.pulses("A") == whole_meal + whole_meal
   })
 }
 
@@ -329,7 +329,7 @@ test "nothing is fed while it can't be saved" {
     expect Peers.blown.is_empty() and process.stderr().contains("the ledger can't be kept")
     set_disk_fault(:ok)
     wait_until("09:04")
-    expect ["A", "B", "C"].all(pen => pulses(pen) == whole_meal)
+    expect ["A", "B", "C"].all(pen => Peers.pulses(pen) == whole_meal)
     stop_feeding(process)
   })
 }
@@ -339,12 +339,12 @@ test "a damaged file stops only its own pen, until it's dealt with" {
     write_file("ledger/2027-03-01.A.json", "oops")
     process = start_feeding()
     wait_until("09:02")
-    expect pulses("A") == [] and pulses("B") == whole_meal
+    expect Peers.pulses("A") == [] and Peers.pulses("B") == whole_meal
     expect read_file("ledger/2027-03-01.A.json") == "oops"
     expect process.stderr().count("the ledger can't be kept") == 4  // It waits 5, 10, 20 and 40 s.
     remove_file("ledger/2027-03-01.A.json")
     wait_until("09:04")
-    expect pulses("A") == whole_meal
+    expect Peers.pulses("A") == whole_meal
     stop_feeding(process)
   })
 }
@@ -490,7 +490,7 @@ test "a meal that passes while the blower is busy with another pen is logged too
     process = start_feeding()
     wait_until("09:03")
     stop_feeding(process)
-    expect pulses("B") == []
+    expect Peers.pulses("B") == []
     expect process.stderr().count(`"B": the meal at 09:01:10 ended 1200 g short`) == 1
   })
 }

@@ -1,30 +1,25 @@
 // Scenes in which pens have been fed by hand.
 import server/scenarios { CommandResult, Peers, move_clock, remove_file, wait, write_file }
 import ./fake_farm {
-  FakeFarm, PenSetup, Setup, give, set_clock, start_feeding, stop_feeding, wait_until, with_farm,
+  FakeFarm, PenSetup, Setup, give, run_past, set_clock, start_feeding, stop_feeding, wait_until,
+  whole_meal, with_farm,
 }
+import ./fixtures { count_json }
 
 with scenarios, Peers = FakeFarm {}
 
-const whole_meal: List<Int> = [500, 500, 200]
-
-fn pulses(pen: Str) -> List<Int> { Peers.pulses(pen) }
-
 test "hand feed in the ledger counts toward its meal and its day's ration, and is reported" {
   with_farm(() => {
-    write_file(
-      "ledger/2027-03-01.a.hand.json",
-      `{"fed_grams":900,"confirmed_grams":900,"grams_by_meal":{"09:01:00":600}}`,
-    )
+    write_file("ledger/2027-03-01.a.hand.json", count_json(900, 900, [("09:01:00", 600)]))
     Peers.pipes["A"] = :hangs_up
     process = start_feeding()
     wait_until("09:01:02")
     Peers.pipes.clear()
     wait_until("09:10")
-    expect pulses("A") == [500, 100] and pulses("B") == whole_meal
+    expect Peers.pulses("A") == [500, 100] and Peers.pulses("B") == whole_meal
     move_clock(5h + 50m)
     wait(10m)
-    expect pulses("A") == [500, 100, 500, 400]
+    expect Peers.pulses("A") == [500, 100, 500, 400]
     stop_feeding(process)
 
     log = process.stderr()
@@ -48,7 +43,9 @@ test "damaged hand feed makes the count unknown, and stops its own pen until it'
     first = start_feeding()
     wait_until("09:02")
     first.signal(:term)
-    expect first.wait_for_exit(1m) == 1 and pulses("A") == [] and pulses("B") == whole_meal
+    expect first.wait_for_exit(1m) == 1
+      and Peers.pulses("A") == []
+      and Peers.pulses("B") == whole_meal
     expect first.stdout().starts_with("A: 0 g in this run, an unknown amount on 2027-03-01\n")
 
     status = give("--status")
@@ -59,15 +56,9 @@ test "damaged hand feed makes the count unknown, and stops its own pen until it'
     wait_until("09:03")
     remove_file("ledger/2027-03-01.a.hand.json")
     wait_until("09:05")
-    expect pulses("A") == whole_meal
+    expect Peers.pulses("A") == whole_meal
     stop_feeding(second)
   })
-}
-
-// A long wait passes in jumps, so this one slows down for the 10 minutes after `clock_time`.
-fn run_past(clock_time: Str) {
-  wait_until(clock_time)
-  wait(10m)
 }
 
 // It's 07:00. The only pen, A1, has 500 g at 08:00 and at 16:00, and its pulses are confirmed at
@@ -98,12 +89,12 @@ test "feed that's given while a pipe is jammed counts toward that meal, and late
     wait_until("08:30")
     Peers.pipes["A1"] = :instant
     wait(10m)
-    expect pulses("A1") == [100, 100, 100, 50]
+    expect Peers.pulses("A1") == [100, 100, 100, 50]
 
     wait_until("12:00")
     expect give("--hand-fed A1 --grams 220").stdout == "A1: 720 g of 1000 g (370 g by hand) today\n"
     run_past("16:00")
-    expect pulses("A1")[4..] == [100, 100, 80]
+    expect Peers.pulses("A1")[4..] == [100, 100, 80]
     wait_until("17:30")
     expect give("--hold A1").exit_code == 0
     wait_until("18:00")
@@ -144,14 +135,14 @@ test "after a take-back, the same run sends what the ration now lacks" {
     expect give("--hand-fed A1 --grams 2000").exit_code == 0
     run_past("16:00")
     wait_until("16:20")
-    expect pulses("A1") == [100, 100, 100, 100, 100]
+    expect Peers.pulses("A1") == [100, 100, 100, 100, 100]
     expect give("--take-back A1 --grams 1800")
       == CommandResult { stdout: "A1: 700 g of 1000 g (200 g by hand) today\n" }
     wait(10m)
     wait_until("18:00")
     stop_feeding(process)
 
-    expect pulses("A1")[5..] == [100, 100, 100]
+    expect Peers.pulses("A1")[5..] == [100, 100, 100]
     log = process.stderr()
     expect log.count("g short") == 1 and log.contains("the meal at 16:00:00 ended 200 g short")
     expect process.stdout()
@@ -170,14 +161,14 @@ test "a take-back leaves a pen held, and its release brings what the open meal n
     expect give("--take-back A1 --grams 1350")
       == CommandResult { stdout: "A1: 150 g of 1000 g (150 g by hand) today, held\n" }
     wait(10m)
-    expect pulses("A1") == [] and give("--release A1").exit_code == 0
+    expect Peers.pulses("A1") == [] and give("--release A1").exit_code == 0
     wait(10m)
-    expect pulses("A1") == [100, 100, 100, 50]
+    expect Peers.pulses("A1") == [100, 100, 100, 50]
     run_past("16:00")
     wait_until("18:00")
     stop_feeding(process)
 
-    expect pulses("A1")[4..] == [100, 100, 100, 100, 100]
+    expect Peers.pulses("A1")[4..] == [100, 100, 100, 100, 100]
     expect not process.stderr().contains("g short")
     expect process.stdout()
       == "A1: 850 g in this run, 1000 g of 1000 g (150 g by hand) on 2027-01-06\n"
@@ -194,11 +185,11 @@ test "a meal that has ended isn't served or logged again once its hand feed is t
     Peers.probes.clear()
     expect give("--take-back A1 --grams 360").stdout == "A1: 40 g of 1000 g (40 g by hand) today\n"
     wait(10m)
-    expect pulses("A1") == []
+    expect Peers.pulses("A1") == []
     run_past("16:00")
     stop_feeding(process)
 
-    expect pulses("A1") == [100, 100, 100, 100, 100]
+    expect Peers.pulses("A1") == [100, 100, 100, 100, 100]
     log = process.stderr()
     expect log.count("g short") == 1 and log.contains("the meal at 08:00:00 ended 100 g short")
   })
@@ -212,13 +203,13 @@ test "a take-back doesn't end a pause, or bring a meal's pulses a second time" {
     expect give("--hand-fed A --grams 3000").exit_code == 0
     expect give("--take-back A --grams 2700").exit_code == 0
     wait(1m)
-    expect pulses("A") == []
+    expect Peers.pulses("A") == []
 
     Peers.probes.clear()
     wait(1m)
-    expect pulses("A") == [500, 400] and give("--take-back A --grams 1200").exit_code == 1
+    expect Peers.pulses("A") == [500, 400] and give("--take-back A --grams 1200").exit_code == 1
     wait(1m)
     stop_feeding(process)
-    expect pulses("A") == [500, 400]
+    expect Peers.pulses("A") == [500, 400]
   })
 }

@@ -1,29 +1,22 @@
 // Scenes in which staff hold a pen while the farm runs.
 import server/scenarios { Peers, main_host, move_clock, power_loss, remove_file, wait, write_file }
 import ./fake_farm {
-  FakeFarm, PenSetup, Setup, give, set_clock, start_feeding, stop_feeding, wait_until, with_farm,
+  FakeFarm, all_day_farm, give, set_clock, start_feeding, stop_feeding, wait_until, whole_meal,
+  with_farm,
 }
 
 with scenarios, Peers = FakeFarm {}
 
-const whole_meal: List<Int> = [500, 500, 200]
-
-fn pulses(pen: Str) -> List<Int> { Peers.pulses(pen) }
-
-fn all_day_pen(name: Str) -> PenSetup {
-  PenSetup { name, blower: "north", meal_times: ["00:00"], pulse_grams: 100, daily_ration: 500 }
-}
-
 test "a hold lets the running pulse end, outlasts a kill, and is released without a restart" {
-  Peers.setup = Setup { meal_window: 24h, pens: [all_day_pen("A1"), all_day_pen("B7")] }
+  Peers.setup = all_day_farm(["A1", "B7"])
   with_farm(Peers.setup, () => {
     set_clock("2027-01-06T09:00:00Z")
     first = start_feeding()
     wait_until("09:00:42")
-    expect pulses("A1") == [100, 100]
+    expect Peers.pulses("A1") == [100, 100]
     expect give("--hold A1").stdout == "A1: held\n"
     wait(2m)
-    expect pulses("A1").size == 2 and pulses("B7").size == 5
+    expect Peers.pulses("A1").size == 2 and Peers.pulses("B7").size == 5
 
     first.signal(:kill)
     second = start_feeding()
@@ -33,7 +26,7 @@ test "a hold lets the running pulse end, outlasts a kill, and is released withou
     expect give("--release A1").stdout == "A1: released\n"
     wait(1m)
     stop_feeding(second)
-    expect pulses("A1").size == 5 and second.stdout() == """
+    expect Peers.pulses("A1").size == 5 and second.stdout() == """
       A1: 300 g in this run, 500 g of 500 g on 2027-01-06
       B7: 0 g in this run, 500 g of 500 g on 2027-01-06
 
@@ -54,7 +47,7 @@ test "a hold outlasts a power cut, midnight, the deleting of past days and a cha
     process = start_feeding()
     wait_until("09:03")
     stop_feeding(process)
-    expect pulses("a") == [] and pulses("B") == whole_meal
+    expect Peers.pulses("a") == [] and Peers.pulses("B") == whole_meal
     expect process.stdout().starts_with("a: 0 g in this run, 0 g of 2400 g on 2027-03-02, held\n")
   })
 }
@@ -79,7 +72,7 @@ test "a hold and a release are each logged once, and a meal that was missed isn'
     wait(1m)
     stop_feeding(process)
     log = process.stderr()
-    expect pulses("A") == whole_meal and log.count("g short") == 1
+    expect Peers.pulses("A") == whole_meal and log.count("g short") == 1
     expect log.contains(`"A": the meal at 09:01:00 ended 1200 g short`)
     expect log.count("held") == 1 and log.contains(`"A": held`)
     expect log.count("released") == 1 and log.contains(`"A": released`)
@@ -94,10 +87,10 @@ test "a released pen still waits for safe oxygen" {
     wait_until("09:02")
     _ = give("--release A")
     wait_until("09:03")
-    expect pulses("A") == []
+    expect Peers.pulses("A") == []
     Peers.probes.clear()
     wait_until("09:04")
-    expect pulses("A") == whole_meal
+    expect Peers.pulses("A") == whole_meal
     stop_feeding(process)
   })
 }
@@ -107,7 +100,7 @@ test "a pen whose hold can't be read is held, until it can" {
     process = start_feeding()
     main_host().edit_disk(disk => disk.denied = ["ledger/a.hold"])
     wait_until("09:02")
-    expect pulses("A") == [] and pulses("B") == whole_meal
+    expect Peers.pulses("A") == [] and Peers.pulses("B") == whole_meal
     expect process.stderr().count(`"A": held, since its hold can't be read`) == 1
 
     status = give("--status")
@@ -116,7 +109,7 @@ test "a pen whose hold can't be read is held, until it can" {
 
     main_host().edit_disk(disk => disk.denied = [])
     wait_until("09:03")
-    expect pulses("A") == whole_meal
+    expect Peers.pulses("A") == whole_meal
     stop_feeding(process)
   })
 }

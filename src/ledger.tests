@@ -1,5 +1,6 @@
 import system { FakeDisk }
 import time { TimeOfDay }
+import ./fixtures { count_json }
 import ./ration { Meal }
 
 fn disk_with_ledger() -> FakeDisk {
@@ -30,8 +31,7 @@ test "a tally outlasts a power cut, and belongs to one pen and one day" {
   ledger = Ledger.open("ledger")
   expect ledger.load("A", monday) == one_pulse()
   expect ledger.load("A", tuesday) == Tally.new() and ledger.load("B", monday) == Tally.new()
-  expect io.read_text("ledger/2027-03-01.A.json")
-    == `{"fed_grams":500,"confirmed_grams":0,"grams_by_meal":{"00:00:00":500}}` + "\n"
+  expect io.read_text("ledger/2027-03-01.A.json") == count_json(500, 0, [("00:00:00", 500)])
 }
 
 test "a damaged file isn't taken for a day without feed" {
@@ -42,9 +42,9 @@ test "a damaged file isn't taken for a day without feed" {
       "",
       `{}`,
       `{"fed_grams":5`,
-      `{"fed_grams":-5,"confirmed_grams":0,"grams_by_meal":{}}`,
-      `{"fed_grams":5,"confirmed_grams":6,"grams_by_meal":{}}`,
-      `{"fed_grams":0,"confirmed_grams":0,"grams_by_meal":{"08:00:00":1000}}`,
+      count_json(-5, 0),
+      count_json(5, 6),
+      count_json(0, 0, [("08:00:00", 1000)]),
     ),
   )
   expect ledger.load("A", monday) fails Damaged { .. }
@@ -67,10 +67,8 @@ test "a file is believed exactly when its total covers its meals and what was co
   by_meal: Map<TimeOfDay, ration.Grams>,
 ) {
   ledger = Ledger.open("ledger")
-  io.save(
-    "ledger/2027-03-01.A.json",
-    "\{\"fed_grams\":{fed},\"confirmed_grams\":{confirmed},\"grams_by_meal\":{json.encode(by_meal)}\}",
-  )
+  meals = by_meal.map((at, grams) => ("{at}", Int(grams)))
+  io.save("ledger/2027-03-01.A.json", count_json(fed, confirmed, meals))
 
   var left = fed, is_covered = confirmed <= fed
   for _, grams in by_meal {
@@ -85,10 +83,7 @@ test "a file is believed exactly when its total covers its meals and what was co
 }
 
 fn write_old_file(pen: Str, grams: Int) {
-  io.save(
-    "ledger/2027-03-01.{pen}.json",
-    "\{\"fed_grams\":{grams},\"confirmed_grams\":0,\"grams_by_meal\":\{\}\}",
-  )
+  io.save("ledger/2027-03-01.{pen}.json", count_json(grams, 0))
 }
 
 test "spellings that add up to more than can be counted are damaged" {

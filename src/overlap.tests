@@ -2,17 +2,14 @@
 import io
 import sim
 import tasks
-import time
 import server/scenarios { Peers, check_concurrent, main_host, power_loss, start_command, wait }
 import ./fake_farm {
-  FakeFarm, Pipe, farm_time, give, saved_tally, start_feeding, stop_feeding, wait_until, with_farm,
+  FakeFarm, Pipe, farm_time, give, saved_tally, start_feeding, stop_feeding, wait_until, whole_meal,
+  with_farm,
 }
+import ./fixtures { moment }
 
 with scenarios, Peers = FakeFarm {}
-
-const whole_meal: List<Int> = [500, 500, 200]
-
-fn pulses(pen: Str) -> List<Int> { Peers.pulses(pen) }
 
 // Plays the scene as if a process had frozen while it had pen A's lock.
 fn with_a_locked(scene: fn()) {
@@ -29,7 +26,7 @@ test "a hold waits until a pulse that has been cleared has left, but not until i
   with_farm(() => {
     process = start_feeding()
     wait_until("09:00:59")
-    while pulses("A").is_empty() { wait(10ms) }
+    while Peers.pulses("A").is_empty() { wait(10ms) }
     arrived = farm_time()
     expect give("--hold A").exit_code == 0
     expect 50ms <= farm_time() - arrived <= 200ms
@@ -55,12 +52,12 @@ test "a command that's stuck stops no run from starting, and holds up only its o
     with_a_locked(() => {
       _ = start_feeding()
       wait_until("09:01:30")
-      expect pulses("A") == [] and saved_tally("A").fed_grams == 0
-      expect pulses("B") == whole_meal and pulses("C") == whole_meal
+      expect Peers.pulses("A") == [] and saved_tally("A").fed_grams == 0
+      expect Peers.pulses("B") == whole_meal and Peers.pulses("C") == whole_meal
     })
 
     wait_until("09:03")
-    expect pulses("A") == whole_meal
+    expect Peers.pulses("A") == whole_meal
   })
 }
 
@@ -139,9 +136,7 @@ test "a run starts, whatever a command is in the middle of" {
 // from when its command began.
 data Entry { grams: Int, at: Moment, is_in_meal: Bool }
 
-fn has_meal_begun() -> Bool {
-  farm_time() >= (time.parse("2027-03-01T09:01:00Z") else panic("a bad time"))
-}
+fn has_meal_begun() -> Bool { farm_time() >= moment("2027-03-01T09:01:00Z") }
 
 fn feed_by_hand(grams: Int) -> Entry {
   is_in_meal = has_meal_begun()
@@ -192,7 +187,7 @@ test "however several entries and a run's pulses overlap, each is counted once" 
     wait(1m)
     stop_feeding(process)
     expect_room_for_each_pulse(entries)
-    sent = pulses("A").sum()
+    sent = Peers.pulses("A").sum()
     expect sent + 321 >= 1200
       and process.stdout().starts_with(
         "A: {sent} g in this run, {sent + 321} g of 2400 g (321 g by hand) on 2027-03-01\n"
@@ -215,7 +210,7 @@ test "however several take-backs and a run's pulses overlap, each is counted onc
 
     wait(1m)
     stop_feeding(process)
-    expect results.all(result => result.exit_code == 0) and pulses("A").sum() == 721
+    expect results.all(result => result.exit_code == 0) and Peers.pulses("A").sum() == 721
     expect process.stdout()
       .starts_with("A: 721 g in this run, 2400 g of 2400 g (1679 g by hand) on 2027-03-01\n")
   })
@@ -248,11 +243,11 @@ test "through any commands, crashes and restarts, no pulse passes a hold or igno
     wait_until("09:00:58")
     for (tenths, event) in story {
       wait(100ms * tenths)
-      expect pulses("A").size == (pulses_at_hold else pulses("A").size)
+      expect Peers.pulses("A").size == (pulses_at_hold else Peers.pulses("A").size)
       match event {
         :hold => {
           expect give("--hold A").exit_code == 0
-          pulses_at_hold = pulses("A").size
+          pulses_at_hold = Peers.pulses("A").size
         }
         :release => {
           expect give("--release A").exit_code == 0
@@ -272,13 +267,13 @@ test "through any commands, crashes and restarts, no pulse passes a hold or igno
     Peers.pipes.clear()
     wait_until("09:05")
     stop_feeding(process)
-    expect pulses("A").size == (pulses_at_hold else pulses("A").size)
+    expect Peers.pulses("A").size == (pulses_at_hold else Peers.pulses("A").size)
     expect_room_for_each_pulse(entries)
 
     // A crash can come between counting a pulse and sending it.
     (counted, by_hand) = (saved_tally("A").fed_grams, entries.sum(entry => entry.grams))
     crashes = story.count(((_, event)) => event is :kill | :power_cut)
-    expect 0 <= counted - pulses("A").sum() <= 200 * crashes
+    expect 0 <= counted - Peers.pulses("A").sum() <= 200 * crashes
     expect pulses_at_hold is not none or counted >= room_beside(entries)
     expect saved_tally("B").fed_grams == 1200
 

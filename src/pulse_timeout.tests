@@ -2,7 +2,7 @@
 // any of them in which a blower is asked for a pulse while it's still busy.
 import server/scenarios { Peers, power_loss, wait }
 import ./fake_farm {
-  FakeFarm, PenSetup, Pipe, Setup, farm_time, set_clock, start_feeding, stop_feeding, with_farm,
+  FakeFarm, Pipe, Setup, all_day_farm, farm_time, set_clock, start_feeding, stop_feeding, with_farm,
 }
 
 with scenarios, Peers = FakeFarm {}
@@ -76,15 +76,7 @@ test "a shutdown gives a running pulse the whole timeout, and reports it" {
 // Stops the run soon after A1's first pulse has begun, which the blower confirms with 1 s to spare.
 // Returns the report.
 fn stop_during_a_slow_pulse(timeout: Duration, signal_after: Duration) -> Text {
-  pen = PenSetup {
-    name: "A1",
-    blower: "north",
-    meal_times: ["00:00"],
-    pulse_grams: 100,
-    daily_ration: 500,
-  }
-
-  Peers.setup = Setup { meal_window: 24h, pulse_timeout: timeout, pens: [pen] }
+  Peers.setup = Setup { ..all_day_farm(["A1"]), pulse_timeout: timeout }
   Peers.pipes["A1"] = :slow
   var report = ""
   with_farm(Peers.setup, () => {

@@ -2,8 +2,9 @@
 // in one meal that lasts all day. The fake farm fails any scene in which a pen gets more.
 import server/scenarios { HostProcess, Peers, power_loss, read_file, wait, write_file }
 import ./fake_farm {
-  FakeFarm, PenSetup, Pipe, Setup, set_clock, start_feeding, stop_feeding, with_farm,
+  FakeFarm, Pipe, all_day_farm, set_clock, start_feeding, stop_feeding, with_farm,
 }
+import ./fixtures { count_json }
 
 with scenarios, Peers = FakeFarm {}
 
@@ -12,18 +13,6 @@ fn on_january_6(scene: fn()) {
     set_clock("2027-01-06T09:00:00Z")
     scene()
   })
-}
-
-fn farm_of(names: [Str]) -> Setup {
-  pens = names.map(name => PenSetup {
-    name,
-    blower: "north",
-    meal_times: ["00:00"],
-    pulse_grams: 100,
-    daily_ration: 500,
-  })
-
-  Setup { meal_window: 24h, pens }
 }
 
 // Runs the farm file until its feeding is over.
@@ -37,7 +26,7 @@ fn run_file(farm_file: Str, exit_code: Int = 0) -> HostProcess {
 }
 
 fn run_pens(names: [Str], exit_code: Int = 0) -> HostProcess {
-  Peers.setup = farm_of(names)
+  Peers.setup = all_day_farm(names)
   run_file(Peers.setup.farm_file(), exit_code)
 }
 
@@ -51,14 +40,8 @@ test "a pen whose name changes case gets no second ration" {
 
 test "a day that the ledger has under several spellings is added up, and counted once" {
   on_january_6(() => {
-    write_file(
-      "ledger/2027-01-06.A1.json",
-      `{"fed_grams":300,"confirmed_grams":200,"grams_by_meal":{"00:00:00":300}}`,
-    )
-    write_file(
-      "ledger/2027-01-06.a1.json",
-      `{"fed_grams":100,"confirmed_grams":100,"grams_by_meal":{"00:00:00":100}}`,
-    )
+    write_file("ledger/2027-01-06.A1.json", count_json(300, 200, [("00:00:00", 300)]))
+    write_file("ledger/2027-01-06.a1.json", count_json(100, 100, [("00:00:00", 100)]))
     second = run_pens(["a1"])
     expect second.stdout()
       == "a1: 100 g in this run, 500 g of 500 g (100 g unconfirmed) on 2027-01-06\n"
@@ -86,8 +69,8 @@ test "a damaged file stops its pen under any spelling, and no other pen" {
 test "any other new name is a new pen, even with the same probe and blower" {
   on_january_6(() => {
     _ = run_pens(["A1"])
-    Peers.setup = farm_of(["A1", "B7"])
-    renamed = farm_of(["A1"]).farm_file().replace(`"A1"`, `"B7"`)
+    Peers.setup = all_day_farm(["A1", "B7"])
+    renamed = all_day_farm(["A1"]).farm_file().replace(`"A1"`, `"B7"`)
     expect run_file(renamed).stdout() == "B7: 500 g in this run, 500 g of 500 g on 2027-01-06\n"
   })
 }
@@ -109,7 +92,7 @@ test "however its name is capitalized from run to run, a pen gets one ration" (r
     for run in runs {
       name =
         "{if run.has_capital_a { "A" } else { "a" }}{if run.has_capital_b { "B" } else { "b" }}"
-      Peers.setup = farm_of([name])
+      Peers.setup = all_day_farm([name])
       Peers.pipes[name] = run.pipe
       write_file("farm.json", Peers.setup.farm_file())
       process = start_feeding()

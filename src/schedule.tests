@@ -1,4 +1,5 @@
 import tzdata
+import ./fixtures { moment }
 
 fn meals_at(times: [Str], daily_ration: Portion) -> List<Meal> {
   plan_meals(times.map(text => TimeOfDay.parse(text) else panic("a bad time")), daily_ration)
@@ -7,8 +8,6 @@ fn meals_at(times: [Str], daily_ration: Portion) -> List<Meal> {
 fn oslo() -> Calendar {
   Calendar { zone: tzdata.load("Europe/Oslo") else panic("no zone"), meal_window: 1h }
 }
-
-fn moment(text: Str) -> Moment { time.parse(text) else panic("a bad time") }
 
 // Names the meal that's being served in Oslo, where winter time is an hour ahead of UTC.
 fn served(times: [Str], now: Str) -> Text {
