@@ -49,7 +49,7 @@ test "a meal that the clocks push past midnight isn't served, and is logged once
   })
 }
 
-test "that meal isn't logged by a run that began after its day had ended" {
+test "a meal that's pushed past midnight isn't logged by a run that began after its day had ended" {
   with_farm(nuuk, () => {
     set_clock("2027-03-28T00:10:00-01:00")
     process = start_feeding()
@@ -63,7 +63,7 @@ test "that meal isn't logged by a run that began after its day had ended" {
   })
 }
 
-test "that meal is logged though the run is stopped before its pen has another turn" {
+test "a meal that's pushed past midnight is logged though the run stops before its pen's next turn" {
   with_farm(nuuk, () => {
     set_clock("2027-03-27T22:59:50-02:00")
     process = start_feeding()

@@ -87,7 +87,7 @@ fn feed_with_a_late_save(meal_times: List<Text>, end: Str) {
 }
 
 // A pen only has a file for the day once a pulse has been saved.
-fn was_taken_back(pen: Str) -> Bool {
+fn was_saved_and_called_off(pen: Str) -> Bool {
   read_file("ledger/2027-03-01.{pen}.json") is not none and saved_tally(pen).fed_grams == 0
 }
 
@@ -95,7 +95,7 @@ test "a pulse whose meal closes while it's being saved is neither sent nor count
   Peers.setup.meal_window = 2s
   with_farm(() => {
     feed_with_a_late_save(["09:59:58"], "10:00")
-    expect Peers.blown.is_empty() and was_taken_back("A")
+    expect Peers.blown.is_empty() and was_saved_and_called_off("A")
   })
 }
 
@@ -103,7 +103,7 @@ test "a pulse whose day ends while it's being saved isn't added to the next day'
   with_farm(() => {
     feed_with_a_late_save(["23:59:58", "00:00"], "00:00")
     expect ["A", "B", "C"].all(pen => Peers.pulses(pen) == whole_meal)
-    expect was_taken_back("A") and saved_tally("A", "2027-03-02").fed_grams == 1200
+    expect was_saved_and_called_off("A") and saved_tally("A", "2027-03-02").fed_grams == 1200
   })
 }
 
@@ -482,7 +482,7 @@ test "a meal that ends short is logged once, and a whole one isn't" {
   })
 }
 
-test "a meal that passes while the blower is busy with another pen is logged too" {
+test "a meal that passes while the blower is busy with another pen is logged as short" {
   Peers.setup.meal_window = 20s
   Peers.setup.pens[1].meal_times = ["09:01:10", "15:00"]
   with_farm(Peers.setup, () => {
@@ -495,7 +495,7 @@ test "a meal that passes while the blower is busy with another pen is logged too
   })
 }
 
-test "so is one that passes like that just before a shutdown" {
+test "a meal that passes while the blower is busy is logged though a shutdown follows at once" {
   Peers.setup.meal_window = 10s
   Peers.setup.pens[1].meal_times = ["09:01:05", "15:00"]
   with_farm(Peers.setup, () => {

@@ -63,7 +63,7 @@ test "damaged hand feed makes the count unknown, and stops its own pen until it'
 
 // It's 07:00. The only pen, A1, has 500 g at 08:00 and at 16:00, and its pulses are confirmed at
 // once.
-fn with_one_pen(scene: fn()) {
+fn with_two_meals(scene: fn()) {
   pen = PenSetup {
     name: "A1",
     blower: "north",
@@ -81,7 +81,7 @@ fn with_one_pen(scene: fn()) {
 }
 
 test "feed that's given while a pipe is jammed counts toward that meal, and later feed toward the day" {
-  with_one_pen(() => {
+  with_two_meals(() => {
     Peers.pipes["A1"] = :jammed
     process = start_feeding()
     run_past("08:00")
@@ -128,7 +128,7 @@ test "feed that's recorded during a pulse is kept, and is in the report though t
 // ## Taking back
 
 test "after a take-back, the same run sends what the ration now lacks" {
-  with_one_pen(() => {
+  with_two_meals(() => {
     process = start_feeding()
     run_past("08:00")
     wait_until("12:00")
@@ -151,7 +151,7 @@ test "after a take-back, the same run sends what the ration now lacks" {
 }
 
 test "a take-back leaves a pen held, and its release brings what the open meal now lacks" {
-  with_one_pen(() => {
+  with_two_meals(() => {
     process = start_feeding()
     wait_until("07:30")
     expect give("--hold A1").exit_code == 0
@@ -176,7 +176,7 @@ test "a take-back leaves a pen held, and its release brings what the open meal n
 }
 
 test "a meal that has ended isn't served or logged again once its hand feed is taken back" {
-  with_one_pen(() => {
+  with_two_meals(() => {
     Peers.probes["A1"] = :reads(4.0)
     process = start_feeding()
     run_past("08:00")

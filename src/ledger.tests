@@ -50,7 +50,7 @@ test "a damaged file isn't taken for a day without feed" {
   expect ledger.load("A", monday) fails Damaged { .. }
 }
 
-test "nor is a file that can't be read" {
+test "a file that can't be read isn't taken for a day without feed" {
   ledger = Ledger.open("ledger")
   io.make_folders("ledger/2027-03-01.A.json")
   expect ledger.load("A", monday) fails io.Error { reason: :is_folder, .. }

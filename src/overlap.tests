@@ -12,7 +12,7 @@ import ./fixtures { moment }
 with scenarios, Peers = FakeFarm {}
 
 // Plays the scene as if a process had frozen while it had pen A's lock.
-fn with_a_locked(scene: fn()) {
+fn with_pen_a_locked(scene: fn()) {
   main_host().run_function(() => {
     io.make_folders("ledger/a.lock")
     _pen_lock = io.lock("ledger/a.lock")
@@ -20,7 +20,7 @@ fn with_a_locked(scene: fn()) {
   })
 }
 
-fn start_with_hand_feed(grams: Int) { expect give("--hand-fed A --grams {grams}").exit_code == 0 }
+fn record_hand_feed(grams: Int) { expect give("--hand-fed A --grams {grams}").exit_code == 0 }
 
 test "a hold waits until a pulse that has been cleared has left, but not until it ends" {
   with_farm(() => {
@@ -37,7 +37,7 @@ test "a hold waits until a pulse that has been cleared has left, but not until i
 
 test "a hold that can't rule out a pulse ends with 1, and leaves the pen held" {
   with_farm(() => {
-    with_a_locked(() => {
+    with_pen_a_locked(() => {
       hold = start_command("farm.json --ledger ledger --hold A")
       expect hold.wait_for_exit(31s) == 1 and hold.stdout() == ""
       expect hold.stderr().contains("A is held, but a pulse may yet start")
@@ -49,7 +49,7 @@ test "a hold that can't rule out a pulse ends with 1, and leaves the pen held" {
 
 test "a command that's stuck stops no run from starting, and holds up only its own pen" {
   with_farm(() => {
-    with_a_locked(() => {
+    with_pen_a_locked(() => {
       _ = start_feeding()
       wait_until("09:01:30")
       expect Peers.pulses("A") == [] and saved_tally("A").fed_grams == 0
@@ -63,7 +63,7 @@ test "a command that's stuck stops no run from starting, and holds up only its o
 
 test "hand feed that can't have its turn ends with 1, and isn't recorded" {
   with_farm(() => {
-    with_a_locked(() => {
+    with_pen_a_locked(() => {
       entry = start_command("farm.json --ledger ledger --hand-fed A --grams 5")
       expect entry.wait_for_exit(31s) == 1 and entry.stdout() == ""
       expect give("--status").stdout.starts_with("A: 0 g of 2400 g today\n")
@@ -100,7 +100,7 @@ test "a take-back and another change at once act as one after the other" {
   )
 
   with_farm(() => {
-    start_with_hand_feed(100)
+    record_hand_feed(100)
     check_concurrent(
       "farm.json --ledger ledger {first}",
       "farm.json --ledger ledger {second}",
@@ -111,8 +111,8 @@ test "a take-back and another change at once act as one after the other" {
 
 test "a take-back that can't have its turn ends with 1, and takes nothing" {
   with_farm(() => {
-    start_with_hand_feed(100)
-    with_a_locked(() => {
+    record_hand_feed(100)
+    with_pen_a_locked(() => {
       take_back = start_command("farm.json --ledger ledger --take-back A --grams 5")
       expect take_back.wait_for_exit(31s) == 1 and take_back.stdout() == ""
       expect give("--status").stdout.starts_with("A: 100 g of 2400 g (100 g by hand) today\n")
@@ -140,7 +140,7 @@ fn has_meal_begun() -> Bool { farm_time() >= moment("2027-03-01T09:01:00Z") }
 
 fn feed_by_hand(grams: Int) -> Entry {
   is_in_meal = has_meal_begun()
-  expect give("--hand-fed A --grams {grams}").exit_code == 0
+  record_hand_feed(grams)
   Entry { grams, at: farm_time(), is_in_meal }
 }
 
@@ -200,7 +200,7 @@ test "however several take-backs and a run's pulses overlap, each is counted onc
   with_farm(() => {
     Peers.pipes["A"] = :instant
     Peers.probes["B"] = :reads(4.0)
-    start_with_hand_feed(2000)
+    record_hand_feed(2000)
     process = start_feeding()
     wait_until("09:01:00")
     results = simulate(only: [], () => {

@@ -98,7 +98,7 @@ test "whatever a probe says, each pulse has a fresh, safe measurement from after
   check_pulses_against(replies)
 }
 
-test "a slow reply doesn't make a low level seem older than a safe one" {
+test "a probe's slow reply doesn't make a low level seem older than a safe one" {
   check_pulses_against([
     Reply { is_low: true, age: :exact(0), delay: 4 },
     Reply { is_low: false, age: :exact(5), delay: 0 },

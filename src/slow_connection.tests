@@ -92,7 +92,7 @@ test "a low reading that arrives while a pulse is connecting stops it, at no cos
   })
 }
 
-test "so does a hold" {
+test "a hold that's given while a pulse is connecting stops it, at no cost to the meal" {
   while_connecting(process => {
     expect give("--hold C").exit_code == 0
     wait(10s)
@@ -104,7 +104,7 @@ test "so does a hold" {
   })
 }
 
-test "so does a ledger that goes away" {
+test "a ledger that goes away while a pulse is connecting stops it, at no cost to the meal" {
   while_connecting(process => {
     main_host().run_function(() => io.rename("ledger", "old"))
     if each(false, true) { make_ledger() }
@@ -118,7 +118,7 @@ test "so does a ledger that goes away" {
   })
 }
 
-test "so does hand feed that leaves no room for it, and a smaller pulse follows" {
+test "hand feed that leaves no room for a connecting pulse stops it, and a smaller one follows" {
   (grams, wanted) = each((700, "[500]"), (701, "[499]"), (1200, "[]"))
   while_connecting(process => {
     expect give("--hand-fed C --grams {grams}").exit_code == 0
@@ -163,7 +163,7 @@ test "a pulse that's connecting when the signal comes is neither sent nor counte
   })
 }
 
-test "nor is one whose meal or day ends while it's connecting" {
+test "a pulse whose meal or day ends while it's connecting is neither sent nor counted" {
   while_connecting(process => {
     move_clock(each(8m, 15h))
     wait(10s)
@@ -172,7 +172,7 @@ test "nor is one whose meal or day ends while it's connecting" {
   })
 }
 
-test "nor is one whose pen's reading grows too old while it's connecting" {
+test "a pulse whose pen's reading grows too old while it's connecting is neither sent nor counted" {
   while_connecting(process => {
     Peers.probes["C"] = :dead
     move_clock(1m)
