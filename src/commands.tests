@@ -344,6 +344,55 @@ test "a take-back counts once or not at all, and outlasts any fault once it has 
   })
 }
 
+// ## One command after another
+
+// Plays the scene with pens A1 and B7 held, by a damaged file and an empty one. On 2020-03-01, each
+// had hand feed, but B7's count of it is damaged.
+fn with_holds_and_old_hand_feed(scene: fn()) {
+  with_farm(Setup { pens: three_pens.pens[..2] }, () => {
+    write_file("ledger/a1.hold", "oops")
+    write_file("ledger/b7.hold", "")
+    write_count("2020-03-01.A1", 300, 200)
+    write_file("ledger/2020-03-01.a1.hand.json", count_json(220, 220, [("08:00:00", 20)]))
+    write_file("ledger/2020-03-01.b7.hand.json", count_json(50, 50, [("08:00:00", 51)]))
+    scene()
+  })
+}
+
+test "a release frees only its own pen, and a hold that's given twice holds neither" {
+  with_holds_and_old_hand_feed(() => {
+    expect give("--release b7") == CommandResult { stdout: "B7: released\n" }
+    expect_refusal(give("--hold B7 --hold A1"), 2, "twice")
+    expect give("--status")
+      == CommandResult { stdout: "A1: 0 g of 500 g today, held\nB7: 0 g of 800 g today\n" }
+  })
+}
+
+test "another day's status has its hand feed, unless the meals of that add up to too much" {
+  with_holds_and_old_hand_feed(() => {
+    result = give("--status --date 2020-03-01")
+    expect result.exit_code == 1 and result.stderr.contains("damaged")
+    expect result.stdout == """
+      A1: 520 g (100 g unconfirmed, 220 g by hand) on 2020-03-01
+      B7: an unknown amount on 2020-03-01
+
+      """
+  })
+}
+
+test "the largest entry is warned of exactly, and can be taken back as far as the ration" {
+  with_holds_and_old_hand_feed(() => {
+    _ = give("--release b7")
+    fed = give("--hand-fed B7 --grams 9223372036854775807")
+    expect fed.exit_code == 0 and fed.stderr.contains("9223372036854775007 g past")
+    expect fed.stdout
+      == "B7: 9223372036854775807 g of 800 g (9223372036854775807 g by hand) today\n"
+    expect_refusal(give("--hand-fed B7 --grams 1"), 1, "counted")
+    expect give("--take-back B7 --grams 9223372036854775007")
+      == CommandResult { stdout: "B7: 800 g of 800 g (800 g by hand) today\n" }
+  })
+}
+
 // ## Failures
 
 table Slip        | options: Str                                   | reason: Str {

@@ -95,6 +95,14 @@ test "a pen's readings may last exactly until the next poll" {
 
 // ## Blowers' URLs
 
+test "a run refuses one blower under two spellings of its URL, before it looks for the ledger" {
+  file = small_farm
+    .replace("http://north.test/pulse", "http://blowers.example/north")
+    .replace("http://south.test/pulse", "https://BLOWERS.example:443//north/")
+  result = run_with_farm(file)
+  expect result.exit_code == 2 and result.stdout == "" and result.stderr.contains("twice")
+}
+
 // Ways to write one blower's URL.
 data Spelling {
   is_https: Bool,
