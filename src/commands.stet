@@ -3,7 +3,7 @@ import io
 import time { Date }
 import ./farm { Farm, Pen }
 import ./ledger { Ledger, PulseMayStart }
-import ./ration { Count, Portion, Tally }
+import ./ration { Count, HandFeed, Portion }
 import ./report
 
 pub type Command =
@@ -62,11 +62,11 @@ fn record_hand_feed(pen: Pen, grams: Portion, plan: Farm, records: Ledger) -> Te
   // The whole amount is entered, once, for this pen.
   claim Ledger.add_hand_feed.calls.size == 1
   claim before Ledger.add_hand_feed(_, name, _, entry) {
-    name == pen.name and entry.fed_grams == grams
+    name == pen.name and entry.fed_grams() == grams
   }
 
   now = Clock.now()
-  entry = Tally.by_hand(grams, plan.calendar.serving(pen.meals, now)?.meal.at)
+  entry = HandFeed.entry(grams, plan.calendar.serving(pen.meals, now)?.meal.at)
   count = records.add_hand_feed(pen.name, plan.calendar.date(now), entry)
   describe_new_count(pen, count, records)
 }

@@ -7,7 +7,7 @@ import ./devices { Outcome }
 import ./farm { Farm, Pen }
 import ./ledger { Ledger }
 import ./monitor
-import ./ration { Count, Meal, Portion, Tally }
+import ./ration { Count, HandFeed, Meal, Portion, Tally }
 import ./report { PenReport, RunTotal }
 import ./schedule { Calendar, Serving }
 
@@ -211,9 +211,9 @@ spec fn has_more(tally: Tally, earlier: Tally, meal: Meal, grams: Int) -> Bool {
 }
 
 // The most that the pen can get without passing its ration or its meal.
-spec fn room(pen: Pen, meal: Meal, pulses: Tally, by_hand: Tally) -> Int {
+spec fn room(pen: Pen, meal: Meal, pulses: Tally, by_hand: HandFeed) -> Int {
   min(
-    pen.daily_ration - pulses.fed_grams - by_hand.fed_grams,
+    pen.daily_ration - pulses.fed_grams - by_hand.fed_grams(),
     meal.grams - pulses.fed_at(meal.at) - by_hand.fed_at(meal.at),
   )
 }
@@ -316,10 +316,10 @@ fn feed_pulse(
   }
 
   by_hand = tasks.uncanceled(forever, () => records.load_hand_feed(pen.name, serving.date))
-  var charged = copy tally
-  grams = try charged.charge(serving.meal, pen.pulse_grams, pen.daily_ration, by_hand)
+  var charged = Count { pulses: tally, by_hand }
+  grams = try charged.charge(serving.meal, pen.pulse_grams, pen.daily_ration)
   if not may_start(pen, serving, plan) { return none }
-  tasks.uncanceled(forever, () => records.save(pen.name, serving.date, charged))
+  tasks.uncanceled(forever, () => records.save(pen.name, serving.date, charged.pulses))
 
   call = devices.connect(blower, pen.name, grams, plan.pulse_timeout)
 
@@ -333,7 +333,7 @@ fn feed_pulse(
     return none
   }
 
-  tally = charged
+  tally = charged.pulses
   answer = send_and_unlock(call, pen_lock)
   outcome = devices.outcome(answer)
   match outcome {
@@ -360,7 +360,7 @@ fn last_check(
   pen_lock = tasks.uncanceled(forever, () => records.lock_pen(pen.name, lock_wait))
   if records.hold_on(pen.name).is_held() { return none }
   by_hand = tasks.uncanceled(forever, () => records.load_hand_feed(pen.name, serving.date))
-  if tally.owed(serving.meal, pen.daily_ration, by_hand) < grams { return none }
+  if Count { pulses: tally, by_hand }.owed(serving.meal, pen.daily_ration) < grams { return none }
   if may_start(pen, serving, plan) { pen_lock } else { none }
 }
 

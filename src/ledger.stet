@@ -17,7 +17,7 @@
 import io
 import json
 import time { Date, TimeOfDay }
-import ./ration { Count, Portion, Tally }
+import ./ration { Count, HandFeed, Portion, Tally }
 
 pub type Ledger {
   path: Path,
@@ -201,14 +201,14 @@ pub TooMuchByHand is Shown {
   fn text(self) -> LogLine { "the day's hand feed would be more than can be counted" }
 }
 
-pub fn Ledger.load_hand_feed(self, pen: Str, date: Date) -> Tally {
+pub fn Ledger.load_hand_feed(self, pen: Str, date: Date) -> HandFeed {
   claim if succeeds {
     last Ledger.read_file(file: hand_file_name(pen, date)) returned saved
-      and identical(result, saved)
+      and identical(result.tally, saved)
       and last Ledger.check_in_place returned _
   }
 
-  @read_file(hand_file_name(pen, date))
+  HandFeed { tally: @read_file(hand_file_name(pen, date)) }
 }
 
 pub fn Ledger.load_count(self, pen: Str, date: Date) -> Count {
@@ -217,7 +217,7 @@ pub fn Ledger.load_count(self, pen: Str, date: Date) -> Count {
 
 // Returns the day's count with the entry. Once it has, every pulse that starts allows for the
 // entry, and that survives a power cut.
-pub fn Ledger.add_hand_feed(self, pen: Str, date: Date, entry: Tally) -> Count {
+pub fn Ledger.add_hand_feed(self, pen: Str, date: Date, entry: HandFeed) -> Count {
   // It saves once: this entry, added to the hand feed that it read after taking the pen's lock.
   claim if succeeds { Ledger.write_file returned _ }
   claim Ledger.write_file.calls.size <= 1
@@ -226,14 +226,14 @@ pub fn Ledger.add_hand_feed(self, pen: Str, date: Date, entry: Tally) -> Count {
       and Ledger.lock_pen(pen: pen) returned _
       and after Ledger.lock_pen returned _ {
         last Ledger.load_hand_feed(pen: pen, date: date) returned earlier
-          and saved.fed_grams == earlier.fed_grams + entry.fed_grams
+          and saved.fed_grams == earlier.fed_grams() + entry.fed_grams()
       }
   }
 
   _pen_lock = @lock_pen(pen, command_wait)
   earlier = @load_count(pen, date)
   by_hand = earlier.by_hand.plus(entry) else fail TooMuchByHand {}
-  @write_file(hand_file_name(pen, date), by_hand)
+  @write_file(hand_file_name(pen, date), by_hand.tally)
   Count { ..earlier, by_hand }
 }
 
@@ -244,7 +244,7 @@ pub NotTakenBack is Shown {
     match self {
       :unreadable(cause) => "the count can't be read: {cause}"
       :too_little_by_hand(count) => {
-        (total, by_hand) = (count.fed_grams(), count.by_hand.fed_grams)
+        (total, by_hand) = (count.fed_grams(), count.by_hand.fed_grams())
         "today's total is {total} g, and only its {by_hand} g of hand feed can come off"
       }
     }
@@ -271,7 +271,7 @@ pub fn Ledger.take_back(
     Ledger.lock_pen(pen: pen) returned _
       and after Ledger.lock_pen returned _ {
         last Ledger.load_hand_feed(pen: pen, date: date) returned earlier
-          and saved.fed_grams == earlier.fed_grams - grams
+          and saved.fed_grams == earlier.fed_grams() - grams
           and saved.covers_its_meals()
           and if open_meal is some(at) { saved.fed_at(at) == max(0, earlier.fed_at(at) - grams) }
       }
@@ -281,7 +281,7 @@ pub fn Ledger.take_back(
   earlier = @load_count(pen, date) catch io.Error(cause) { fail NotTakenBack.unreadable(cause) }
   by_hand = earlier.by_hand.after_take_back(grams, open_meal)
     else fail NotTakenBack.too_little_by_hand(earlier)
-  @write_file(hand_file_name(pen, date), by_hand)
+  @write_file(hand_file_name(pen, date), by_hand.tally)
   Count { ..earlier, by_hand }
 }
 

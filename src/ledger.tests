@@ -14,14 +14,16 @@ with Fs, Disk, FileInfo, FileControl = disk_with_ledger()
 const monday = Date { year: 2027, month: 3, day: 1 }
 const tuesday = Date { year: 2027, month: 3, day: 2 }
 
+// Counts a pulse as fed, on a day with an ample ration and no hand feed.
+fn Tally.add_pulse(edit self, at: TimeOfDay, grams: Portion) {
+  var count = Count { pulses: self, by_hand: HandFeed.new() }
+  expect count.charge(Meal { at, grams: 900 }, grams, 900) == grams
+  self = count.pulses
+}
+
 fn one_pulse() -> Tally {
   var tally = Tally.new()
-  _ = tally.charge(
-    Meal { at: TimeOfDay.from_ms_since_midnight(0), grams: 900 },
-    500,
-    900,
-    Tally.new(),
-  )
+  tally.add_pulse(TimeOfDay.from_ms_since_midnight(0), 500)
   tally
 }
 
@@ -125,12 +127,12 @@ type Runs = List<(Spelling, Pulses)> where it.size <= 4
 
 // Counts the pulses as a feeder does, and calls `save` wherever that would.
 fn Tally.count(edit self, pulses: Pulses, save: fn(Tally)) {
-  for (hour, size, ending) in pulses {
-    meal = Meal { at: TimeOfDay.from_ms_since_midnight((1h * hour).ms()), grams: 900 }
-    grams = @charge(meal, size, 900, Tally.new()) else panic("the ration is ample")
+  for (hour, grams, ending) in pulses {
+    at = TimeOfDay.from_ms_since_midnight((1h * hour).ms())
+    @add_pulse(at, grams)
     save(self)
     if ending is :confirmed { @confirm(grams) }
-    if ending is :refused { @refund(meal.at, grams) }
+    if ending is :refused { @refund(at, grams) }
     save(self)
   }
 }

@@ -22,13 +22,6 @@ pub fn Tally.new() -> Tally {
   Tally { fed_grams: 0, confirmed_grams: 0, grams_by_meal: Map() }
 }
 
-// Feed that was given by hand, during the meal at `meal_time` if there was one.
-pub fn Tally.by_hand(grams: Portion, meal_time: TimeOfDay?) -> Tally {
-  var grams_by_meal = Map<TimeOfDay, Grams>()
-  if meal_time is some(at) { grams_by_meal[at] = grams }
-  Tally { fed_grams: grams, confirmed_grams: grams, grams_by_meal }
-}
-
 pub fn Tally.unconfirmed_grams(self) -> Int { @fed_grams - @confirmed_grams }
 
 pub fn Tally.fed_at(self, meal_time: TimeOfDay) -> Grams { @grams_by_meal.get(meal_time) else 0 }
@@ -70,30 +63,76 @@ spec fn is_sum(sum: Tally, one: Tally, other: Tally) -> Bool {
     and every at: TimeOfDay { sum.fed_at(at) == one.fed_at(at) + other.fed_at(at) }
 }
 
+// Notes that a pulse that was charged has gone out.
+pub fn Tally.confirm(edit self, grams: Portion) {
+  require grams <= @unconfirmed_grams()
+  claim @fed_grams == old @fed_grams and @confirmed_grams == old @confirmed_grams + grams
+
+  @confirmed_grams += grams
+}
+
+// Undoes the charge for a pulse that certainly didn't go out.
+pub fn Tally.refund(edit self, meal_time: TimeOfDay, grams: Portion) {
+  require grams <= @unconfirmed_grams() and grams <= @fed_at(meal_time)
+  claim @fed_grams == old @fed_grams - grams and @confirmed_grams == old @confirmed_grams
+  claim @fed_at(meal_time) == old @fed_at(meal_time) - grams
+
+  @fed_grams -= grams
+  @grams_by_meal[meal_time] = @fed_at(meal_time) - grams
+}
+
+// ## Hand feed
+
+// What staff have given a pen on one day. It's kept as a Tally, so that the ledger's files have one
+// form. Staff only record feed that they've given, so none is in doubt, and all of it is confirmed.
+pub data HandFeed { tally: Tally }
+
+pub fn HandFeed.new() -> HandFeed { HandFeed { tally: Tally.new() } }
+
+// Feed that was given at one time, during the meal at `meal_time` if there was one.
+pub fn HandFeed.entry(grams: Portion, meal_time: TimeOfDay?) -> HandFeed {
+  var by_meal = Map<TimeOfDay, Grams>()
+  if meal_time is some(at) { by_meal[at] = grams }
+  HandFeed.of(grams, by_meal)
+}
+
+fn HandFeed.of(fed_grams: Grams, take grams_by_meal: Map<TimeOfDay, Grams>) -> HandFeed {
+  HandFeed { tally: Tally { fed_grams, confirmed_grams: fed_grams, grams_by_meal } }
+}
+
+pub fn HandFeed.fed_grams(self) -> Grams { @tally.fed_grams }
+
+pub fn HandFeed.fed_at(self, meal_time: TimeOfDay) -> Grams { @tally.fed_at(meal_time) }
+
+// Returns none if a sum doesn't fit.
+pub fn HandFeed.plus(self, entry: HandFeed) -> HandFeed? {
+  HandFeed { tally: try @tally.plus(entry.tally) }
+}
+
 // What's left of this hand feed once `grams` is taken back. That comes off the open meal first,
 // then off what was given between meals, and then off the other meals, the most recent first.
 // Returns none if there isn't that much.
-pub fn Tally.after_take_back(self, grams: Portion, open_meal: TimeOfDay?) -> Tally? {
-  require @covers_its_meals()
-  claim (result is none) == (grams > @fed_grams)
+pub fn HandFeed.after_take_back(self, grams: Portion, open_meal: TimeOfDay?) -> HandFeed? {
+  require @tally.covers_its_meals()
+  claim (result is none) == (grams > @fed_grams())
 
   // The whole amount comes off the total, and off the open meal as far as that goes.
   claim if result is some(left) {
-    left.fed_grams == @fed_grams - grams
+    left.fed_grams() == @fed_grams() - grams
       and if open_meal is some(at) { @fed_at(at) - left.fed_at(at) == min(grams, @fed_at(at)) }
   }
 
   // It can't starve a pen, by adding to a meal or by leaving a count that's taken as damaged.
   claim if result is some(left) {
-    left.covers_its_meals() and every at: TimeOfDay { left.fed_at(at) <= @fed_at(at) }
+    left.tally.covers_its_meals() and every at: TimeOfDay { left.fed_at(at) <= @fed_at(at) }
   }
 
-  fed_grams = try Grams.of(@fed_grams - grams)
+  fed_grams = try Grams.of(@fed_grams() - grams)
   in_open_meal = if open_meal is some(at) { max(0, @fed_at(at) - grams) } else { 0 }
 
   // The other meals keep what they had, as far as the new total goes.
   var by_meal = Map<TimeOfDay, Grams>(), unassigned: Grams = fed_grams - in_open_meal
-  for at, had in @grams_by_meal {
+  for at, had in @tally.grams_by_meal {
     invariant every done, kept in by_meal { not _rest.has(done) and kept <= @fed_at(done) }
     invariant if open_meal is some(open) and not _rest.has(open) {
       (by_meal.get(open) else 0) == in_open_meal
@@ -111,75 +150,54 @@ pub fn Tally.after_take_back(self, grams: Portion, open_meal: TimeOfDay?) -> Tal
     }
   }
 
-  Tally { fed_grams, confirmed_grams: fed_grams, grams_by_meal: by_meal }
+  HandFeed.of(fed_grams, by_meal)
+}
+
+// ## Pulses and hand feed together
+
+// All that a pen has had on one day. Each part fits in an Int, but their sum may not.
+pub data Count { pulses: Tally, by_hand: HandFeed }
+
+pub fn Count.fed_grams(self) -> i128 { i128(@pulses.fed_grams) + @by_hand.fed_grams() }
+
+pub fn Count.fed_at(self, meal_time: TimeOfDay) -> i128 {
+  i128(@pulses.fed_at(meal_time)) + @by_hand.fed_at(meal_time)
 }
 
 // What's still to be sent for this meal. It's less than the meal lacks if the ration would run out
 // first, as it may after hand feed, or after the manager has moved a meal or cut the ration.
-pub fn Tally.owed(self, meal: Meal, daily_ration: Portion, by_hand: Tally) -> Grams {
-  meal_left = max(0, meal.grams - @fed_at(meal.at)) - by_hand.fed_at(meal.at)
-  ration_left = max(0, daily_ration - @fed_grams) - by_hand.fed_grams
-  max(0, min(meal_left, ration_left))
+pub fn Count.owed(self, meal: Meal, daily_ration: Portion) -> Grams {
+  Grams(max(0, min(meal.grams - @fed_at(meal.at), daily_ration - @fed_grams())))
 }
 
 // Counts the meal's next pulse as fed, and returns its size, or none if nothing is owed.
-pub fn Tally.charge(
-  edit self,
-  meal: Meal,
-  pulse_size: Portion,
-  daily_ration: Portion,
-  by_hand: Tally,
-) -> Portion? {
-  spec ration_room = daily_ration - by_hand.fed_grams
-  spec meal_room = meal.grams - by_hand.fed_at(meal.at)
+pub fn Count.charge(edit self, meal: Meal, pulse_size: Portion, daily_ration: Portion) -> Portion? {
+  spec ration_room = daily_ration - (old @by_hand).fed_grams()
+  spec meal_room = meal.grams - (old @by_hand).fed_at(meal.at)
   claim if result is some(grams) {
     // The whole pulse is counted, and takes the pen past neither its ration nor its meal.
-    @fed_grams == old @fed_grams + grams
-      and @fed_grams <= ration_room
-      and @fed_at(meal.at) == old @fed_at(meal.at) + grams
-      and @fed_at(meal.at) <= meal_room
+    @pulses.fed_grams == old @pulses.fed_grams + grams
+      and @pulses.fed_grams <= ration_room
+      and @pulses.fed_at(meal.at) == old @pulses.fed_at(meal.at) + grams
+      and @pulses.fed_at(meal.at) <= meal_room
   } else {
     // A pen only goes without if it has had its ration or its meal.
-    identical(self, old self) and (@fed_grams >= ration_room or @fed_at(meal.at) >= meal_room)
+    identical(self, old self)
+      and (@pulses.fed_grams >= ration_room or @pulses.fed_at(meal.at) >= meal_room)
   }
 
   // A pulse is of the manager's size, unless a smaller one finishes the ration or the meal.
   claim if result is some(grams) {
     grams == pulse_size
-      or (grams < pulse_size and (@fed_grams == ration_room or @fed_at(meal.at) == meal_room))
+      or (grams < pulse_size
+        and (@pulses.fed_grams == ration_room or @pulses.fed_at(meal.at) == meal_room))
   }
 
-  claim @confirmed_grams == old @confirmed_grams
+  claim @pulses.confirmed_grams == old @pulses.confirmed_grams
+  claim identical(@by_hand, old @by_hand)
 
-  grams = try Portion.of(min(pulse_size, @owed(meal, daily_ration, by_hand)))
-  @fed_grams += grams
-  @grams_by_meal[meal.at] = @fed_at(meal.at) + grams
+  grams = try Portion.of(min(pulse_size, @owed(meal, daily_ration)))
+  @pulses.fed_grams += grams
+  @pulses.grams_by_meal[meal.at] = @pulses.fed_at(meal.at) + grams
   grams
-}
-
-// Notes that a pulse that was charged has gone out.
-pub fn Tally.confirm(edit self, grams: Portion) {
-  require grams <= @unconfirmed_grams()
-  claim @fed_grams == old @fed_grams and @confirmed_grams == old @confirmed_grams + grams
-
-  @confirmed_grams += grams
-}
-
-// Takes back the charge for a pulse that certainly didn't go out.
-pub fn Tally.refund(edit self, meal_time: TimeOfDay, grams: Portion) {
-  require grams <= @unconfirmed_grams() and grams <= @fed_at(meal_time)
-  claim @fed_grams == old @fed_grams - grams and @confirmed_grams == old @confirmed_grams
-  claim @fed_at(meal_time) == old @fed_at(meal_time) - grams
-
-  @fed_grams -= grams
-  @grams_by_meal[meal_time] = @fed_at(meal_time) - grams
-}
-
-// All that a pen has had on one day. Each part fits in an Int, but their sum may not.
-pub data Count { pulses: Tally, by_hand: Tally }
-
-pub fn Count.fed_grams(self) -> i128 { i128(@pulses.fed_grams) + @by_hand.fed_grams }
-
-pub fn Count.fed_at(self, meal_time: TimeOfDay) -> i128 {
-  i128(@pulses.fed_at(meal_time)) + @by_hand.fed_at(meal_time)
 }
