@@ -20,7 +20,7 @@ type Age = time.Seconds where it >= 0s, "can't be negative"
 
 data LevelOnly is Json { mg_per_l: Level }
 
-// The reply had a level, but no age that makes sense.
+// The reply had a level, but no age that could be read.
 pub data Undated { reading: Reading, cause: error.Error }
 
 pub Undated is Shown {
@@ -31,13 +31,23 @@ pub fn read_probe(probe: web.Site) -> Reading {
   asked = Instant.now()
   request = web.Request { timeout: probe_timeout, max_body: max_probe_reply_bytes }
   response = web.Client { site: probe }.request("/", request)
-  arrived = Clock.monotonic()
+  parse_reading(response, asked, arrived: Clock.monotonic())
+}
+
+// The probe gave its age at some time between being asked and its reply's arrival.
+//
+// An age makes no sense if it isn't a number, is negative or reaches back before 1970. With such an
+// age, or none, a level may be very old or brand new, so it can begin a pause but not end one.
+fn parse_reading(response: web.Response, asked: Instant, arrived: MonotonicTime) -> Reading {
   reply = response.parse_json<ProbeReply>() catch cause {
     level = response.parse_json<LevelOnly>().mg_per_l
-    fail Undated { reading: Reading.undated(level, arrived), cause }
+    reading = Reading { level, measured: Instant.distant_past(), measured_by: arrived }
+    fail Undated { reading, cause }
   }
 
-  Reading.aged(reply.mg_per_l, reply.age_seconds, asked, arrived)
+  measured = asked.minus(reply.age_seconds)
+  measured_by = if measured.wall < Moment.epoch() { arrived } else { arrived - reply.age_seconds }
+  Reading { level: reply.mg_per_l, measured, measured_by }
 }
 
 // ## Blowers

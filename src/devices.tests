@@ -14,7 +14,27 @@ test "a probe's reading is dated by its age" {
 test "a reading from ages ago is just stale" {
   reading = reading_from(200, `{"mg_per_l": 9, "age_seconds": 1000000000000}`)
   limits = oxygen.Limits { min_level: 6.5, max_age: 60s }
-  expect oxygen.judge(reading, limits, Instant.now()) == :stale
+  expect oxygen.judge(oxygen.combine(none, reading, limits), limits, Instant.now()) == :stale
+}
+
+test "an age is believed as far back as 1970, and a level that's older may be brand new" {
+  most = (Clock.now() - Moment.epoch()).seconds()
+  (age, least_age) = each((most, 1s * most), (most + 1, 0s))
+  reading = reading_from(200, "\{\"mg_per_l\": 2, \"age_seconds\": {age}\}")
+  expect reading.measured_by == Clock.monotonic() - least_age
+}
+
+test "a level with no usable age may be very old or brand new" {
+  body = each(`{"mg_per_l": 8}`, `{"mg_per_l": 8, "age_seconds": -1}`)
+  reading = {
+    _ = reading_from(200, body)
+    panic("the poll should fail")
+  } catch Undated(undated) {
+    undated.reading
+  }
+
+  expect reading
+    == Reading { level: 8.0, measured: Instant.distant_past(), measured_by: Clock.monotonic() }
 }
 
 test "a reply that makes no sense isn't a reading" {

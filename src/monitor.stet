@@ -2,11 +2,11 @@
 import tasks
 import ./devices
 import ./farm { Pen }
-import ./oxygen { Instant, Limits, Reading, Verdict }
+import ./oxygen { Instant, Limits, Reading, Summary, Verdict }
 
 pub shared port Readings = LatestReadings { note, latest, last_logged, mark_logged }
 
-pub type LatestReadings { by_pen: Map<Text, Reading>, logged: Map<Text, Verdict> }
+pub type LatestReadings { by_pen: Map<Text, Summary>, logged: Map<Text, Verdict> }
 
 pub fn LatestReadings.new() -> LatestReadings { LatestReadings { by_pen: Map(), logged: Map() } }
 
@@ -20,7 +20,7 @@ pub fn LatestReadings.note(edit self, pen: Str, reading: Reading, limits: Limits
   @by_pen[pen] = oxygen.combine(@latest(pen), reading, limits)
 }
 
-pub fn LatestReadings.latest(self, pen: Str) -> Reading? { @by_pen.get(pen) }
+pub fn LatestReadings.latest(self, pen: Str) -> Summary? { @by_pen.get(pen) }
 
 pub fn LatestReadings.last_logged(self, pen: Str) -> Verdict? { @logged.get(pen) }
 
