@@ -7,7 +7,7 @@ import ./devices
 import ./farm { Blower, Farm, Pen }
 import ./feeder { Feeder }
 import ./ledger { Ledger }
-import ./monitor { LatestReadings, Readings }
+import ./monitor { LoggedVerdicts, PauseLog, Readings, Summaries }
 import ./report { PenReport }
 import ./schedule { Calendar }
 
@@ -37,7 +37,9 @@ pub fn run(plan: Farm, records: Ledger) -> List<PenReport> {
     }
   }
 
-  (by_blower, _) = with Readings = LatestReadings.new(), Http = client.new_pool(quiet: true) {
+  (by_blower, _) = with Readings = Summaries.new(),
+      PauseLog = LoggedVerdicts.new(),
+      Http = client.new_pool(quiet: true) {
     tasks.all(
       () => tasks.map(plan.blowers, blower => work_blower(blower, plan, records)),
       () => tasks.map(plan.pens(), pen => monitor.watch(pen, plan.poll_interval)),

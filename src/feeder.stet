@@ -189,11 +189,12 @@ fn Feeder.serve(edit self, serving: Serving, plan: Farm, records: Ledger) -> Pul
   pulse
 }
 
-// This is only asked of a pulse that's owed, since it logs a pause that keeps one back.
-fn may_start(pen: Pen, serving: Serving, plan: Farm) -> Bool {
-  plan.calendar.serving(pen.meals, Clock.now()) == serving
-    and not is_stopping()
-    and monitor.allows_pulse(pen)
+// Returns whether a pulse that's owed may start now. If only oxygen keeps it back, that's logged.
+fn clear_or_log_pause(pen: Pen, serving: Serving, plan: Farm) -> Bool {
+  if plan.calendar.serving(pen.meals, Clock.now()) != serving or is_stopping() { return false }
+  verdict = monitor.verdict(pen)
+  if verdict is not :safe { monitor.log_pause(pen, verdict) }
+  verdict is :safe
 }
 
 // This has a name of its own so that a claim can ask about it.
@@ -318,7 +319,7 @@ fn feed_pulse(
   by_hand = tasks.uncanceled(forever, () => records.load_hand_feed(pen.name, serving.date))
   var charged = Count { pulses: tally, by_hand }
   grams = try charged.charge(serving.meal, pen.pulse_grams, pen.daily_ration)
-  if not may_start(pen, serving, plan) { return none }
+  if not clear_or_log_pause(pen, serving, plan) { return none }
   tasks.uncanceled(forever, () => records.save(pen.name, serving.date, charged.pulses))
 
   call = devices.connect(blower, pen.name, grams, plan.pulse_timeout)
@@ -361,7 +362,7 @@ fn last_check(
   if records.hold_on(pen.name).is_held() { return none }
   by_hand = tasks.uncanceled(forever, () => records.load_hand_feed(pen.name, serving.date))
   if Count { pulses: tally, by_hand }.owed(serving.meal, pen.daily_ration) < grams { return none }
-  if may_start(pen, serving, plan) { pen_lock } else { none }
+  if clear_or_log_pause(pen, serving, plan) { pen_lock } else { none }
 }
 
 // The client sends a request's last byte and waits for the answer in one call. So the lock is let

@@ -1,58 +1,64 @@
-// Polls the probes, keeps each pen's latest reading for the blowers' tasks, and logs its pauses.
+// Polls the probes, keeps each pen's readings for the blowers' tasks, and logs its pauses.
 import tasks
 import ./devices
 import ./farm { Pen }
 import ./oxygen { Instant, Limits, Reading, Summary, Verdict }
 
-pub shared port Readings = LatestReadings { note, latest, last_logged, mark_logged }
+// ## Readings
 
-pub type LatestReadings { by_pen: Map<Text, Summary>, logged: Map<Text, Verdict> }
+pub shared port Readings = Summaries { note, summary }
 
-pub fn LatestReadings.new() -> LatestReadings { LatestReadings { by_pen: Map(), logged: Map() } }
+pub type Summaries { by_pen: Map<Text, Summary> }
 
-pub fn LatestReadings.note(edit self, pen: Str, reading: Reading, limits: Limits) {
-  // A reading is weighed against this pen's last one, and touches no other pen.
-  claim identical(@latest(pen), oxygen.combine((old self).latest(pen), reading, limits))
+pub fn Summaries.new() -> Summaries { Summaries { by_pen: Map() } }
+
+pub fn Summaries.note(edit self, pen: Str, reading: Reading, limits: Limits) {
+  // A reading is weighed against this pen's earlier ones, and touches no other pen.
+  claim identical(@summary(pen), oxygen.combine((old self).summary(pen), reading, limits))
   claim every other: Text {
-    other == pen or identical(@latest(other), (old self).latest(other))
+    other == pen or identical(@summary(other), (old self).summary(other))
   }
 
-  @by_pen[pen] = oxygen.combine(@latest(pen), reading, limits)
+  @by_pen[pen] = oxygen.combine(@summary(pen), reading, limits)
 }
 
-pub fn LatestReadings.latest(self, pen: Str) -> Summary? { @by_pen.get(pen) }
-
-pub fn LatestReadings.last_logged(self, pen: Str) -> Verdict? { @logged.get(pen) }
-
-pub fn LatestReadings.mark_logged(edit self, pen: Str, logged: Verdict) {
-  claim identical(@by_pen, old @by_pen)
-
-  @logged[pen] = logged
-}
+pub fn Summaries.summary(self, pen: Str) -> Summary? { @by_pen.get(pen) }
 
 pub fn verdict(pen: Pen) -> Verdict {
-  // A pen is judged by its own reading and its own limits, at the present time.
-  claim any Readings.latest(name) returned latest {
+  // A pen is judged by its own readings and its own limits, at the present time.
+  claim any Readings.summary(name) returned summary {
     name == pen.name
-      and any Instant.now returned now { result == oxygen.judge(latest, pen.oxygen_limits, now) }
+      and any Instant.now returned now { result == oxygen.judge(summary, pen.oxygen_limits, now) }
   }
 
-  oxygen.judge(Readings.latest(pen.name), pen.oxygen_limits, Instant.now())
+  oxygen.judge(Readings.summary(pen.name), pen.oxygen_limits, Instant.now())
 }
 
-// Returns whether a pulse that's due may go. A reading can grow too old and be replaced between two
-// of `watch`'s looks, so this logs a pause that hasn't been. The next poll logs its end.
-pub fn allows_pulse(pen: Pen) -> Bool {
-  current = verdict(pen)
-  if current is :safe { return true }
-  if Readings.last_logged(pen.name) is none | some(:safe) { log_verdict(pen, current) }
-  false
+// ## The log
+
+// What the log last said of each pen's oxygen. Its probe's task and its blower's both log that.
+pub shared port PauseLog = LoggedVerdicts { last_logged, mark_logged }
+
+pub type LoggedVerdicts { by_pen: Map<Text, Verdict> }
+
+pub fn LoggedVerdicts.new() -> LoggedVerdicts { LoggedVerdicts { by_pen: Map() } }
+
+pub fn LoggedVerdicts.last_logged(self, pen: Str) -> Verdict? { @by_pen.get(pen) }
+
+pub fn LoggedVerdicts.mark_logged(edit self, pen: Str, logged: Verdict) { @by_pen[pen] = logged }
+
+// Logs a pause that keeps back a pulse, unless the log already has the pen as paused. A reading can
+// grow too old and be replaced between two of `watch`'s looks. The next poll logs the pause's end.
+pub fn log_pause(pen: Pen, reason: Verdict) {
+  if PauseLog.last_logged(pen.name) is none | some(:safe) { log_verdict(pen, reason) }
 }
 
 fn log_verdict(pen: Pen, current: Verdict) {
-  Readings.mark_logged(pen.name, current)
+  PauseLog.mark_logged(pen.name, current)
   Log.line("{pen.name}: {current.description}")
 }
+
+// ## Polling
 
 // Polls one pen's probe until the task is canceled. A poll that fails leaves the last reading to
 // grow stale. Only changes are logged, since a probe may be dead for days.
@@ -73,7 +79,7 @@ pub fn watch(pen: Pen, interval: Duration) {
 
     was_failing = failure is not none
     current = verdict(pen)
-    if Readings.last_logged(pen.name) != current { log_verdict(pen, current) }
+    if PauseLog.last_logged(pen.name) != current { log_verdict(pen, current) }
     if tasks.sleep(interval) is not :woke { return }
   }
 }

@@ -28,7 +28,9 @@ fn reply(level: F64, age: GivenAge) -> web.SendResult {
 // Polls once a second, until the probe has given these replies.
 fn verdict_after(take replies: List<web.SendResult>) -> Verdict {
   time = 1s * replies.size - 500ms
-  with Readings = LatestReadings.new(), Http = web.FakeHttp { replies } {
+  with Readings = Summaries.new(),
+      PauseLog = LoggedVerdicts.new(),
+      Http = web.FakeHttp { replies } {
     tasks.limit_waits(time, () => watch(pen, 1s))
     verdict(pen)
   }
