@@ -26,21 +26,20 @@ pub fn Ledger.open(path: Path) -> Ledger {
 
   folder = io.Folder.open_to_edit(path)
   lock = folder.lock(0s)
-  earlier_files = list_files(folder)
-  Ledger { path, real_path: io.real_path(path), folder, _lock: lock, earlier_files }
+  Ledger.in_folder(path, folder, lock)
 }
 
 // Opens the ledger for a command, without getting in a run's way. Fails if the folder is missing.
 pub fn Ledger.visit(path: Path) -> Ledger {
   claim never uses files except [files.read, io.Folder.open_to_edit]
 
-  folder = io.Folder.open_to_edit(path)
-  earlier_files = list_files(folder)
-  Ledger { path, real_path: io.real_path(path), folder, _lock: none, earlier_files }
+  Ledger.in_folder(path, io.Folder.open_to_edit(path), run_lock: none)
 }
 
-fn list_files(folder: io.Folder) -> Map<Text, List<Text>> {
-  folder.list_names().group_by(file => file.lower_ascii())
+// A run takes its lock first, so that no other run can add a file once they've been listed.
+fn Ledger.in_folder(path: Path, take folder: io.Folder, take run_lock: io.Lock?) -> Ledger {
+  earlier_files = folder.list_names().group_by(file => file.lower_ascii())
+  Ledger { path, real_path: io.real_path(path), folder, _lock: run_lock, earlier_files }
 }
 
 // ## A tally's file
@@ -75,8 +74,15 @@ fn Ledger.write_file(self, file: Str, tally: Tally) {
 
 // ## File names
 
-fn file_name(pen: Str, date: Date) -> Text { "{date}.{pen}.json" }
+// This alone keeps the farm file's spelling, as earlier versions did. pulses.stet adds up the
+// others.
+fn pulse_file_name(pen: Str, date: Date) -> Text { "{date}.{pen}.json" }
 
-fn hand_file_name(pen: Str, date: Date) -> Text { "{date}.{pen.lower_ascii()}.hand.json" }
+fn hand_file_name(pen: Str, date: Date) -> Text { "{date}.{common_spelling(pen)}.hand.json" }
 
-fn hold_file_name(pen: Str) -> Text { "{pen.lower_ascii()}.hold" }
+fn hold_file_name(pen: Str) -> Text { "{common_spelling(pen)}.hold" }
+
+fn lock_name(pen: Str) -> Text { "{common_spelling(pen)}.lock" }
+
+// Runs and commands have to find the same files, however their farm files capitalize a pen.
+fn common_spelling(pen: Str) -> Text { pen.lower_ascii() }

@@ -9,12 +9,12 @@ part of ledger
 pub fn Ledger.load(self, pen: Str, date: Date) -> Tally {
   // It has all the feed of the files that it read, and no file that it couldn't read is left out.
   claim if succeeds {
-    Ledger.read_file(file: file_name(pen, date)) returned _
+    Ledger.read_file(file: pulse_file_name(pen, date)) returned _
       and Ledger.read_file never failed
       and result.fed_grams == fed_in_files_read()
   }
 
-  file = file_name(pen, date)
+  file = pulse_file_name(pen, date)
   @read_other_spellings(file).plus(@read_file(file)) else fail too_much(file)
 }
 
@@ -23,12 +23,12 @@ pub fn Ledger.save(self, pen: Str, date: Date, tally: Tally) {
   // What's written and what was read under the other spellings add up to the tally.
   claim if succeeds { Ledger.write_file returned _ }
   claim before Ledger.write_file(_, name, own) {
-    name == file_name(pen, date)
+    name == pulse_file_name(pen, date)
       and Ledger.read_file never failed
       and own.fed_grams + fed_in_files_read() == tally.fed_grams
   }
 
-  file = file_name(pen, date)
+  file = pulse_file_name(pen, date)
   own = tally.minus(@read_other_spellings(file))
     else fail Damaged { file, reason: "a file under another spelling has changed during this run" }
   @write_file(file, own)
