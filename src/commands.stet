@@ -2,16 +2,12 @@
 import io
 import time { Date }
 import ./farm { Farm, Pen }
-import ./ledger { Ledger, PulseMayStart }
+import ./ledger { Away, Damaged, Ledger, PulseMayStart, Refusal }
 import ./ration { Count, HandFeed, Portion }
 import ./report
 
-pub type Command =
-  | hold(Pen)
-  | release(Pen)
-  | hand_fed(Pen, Portion)
-  | take_back(Pen, Portion)
-  | status(Date?)
+pub type Command = change(Pen, Change) | status(Date?)
+pub type Change = hold | release | hand_fed(Portion) | take_back(Portion)
 
 // Returns the exit code.
 pub fn run(command: Command, plan: Farm, folder: Path) -> u8 {
@@ -23,31 +19,25 @@ pub fn run(command: Command, plan: Farm, folder: Path) -> u8 {
     return io.report(1, "penfeed: can't open the ledger: {e}")
   }
 
-  line = match command {
-    :hold(pen) => {
-      records.hold(pen.name) catch e {
-        return match e {
-          io.Error(cause) => report_failed_save(cause)
-          PulseMayStart(held) =>
-            io.report(1, "penfeed: {pen.name} is held, but a pulse may yet start: {held.cause}")
-        }
-      }
+  match command {
+    :change(pen, change) => change_and_report(pen, change, plan, records)
+    :status(date) => show_status(date, plan, records)
+  }
+}
 
-      "{pen.name}: held\n"
+// ## Changing a pen
+
+fn change_and_report(pen: Pen, change: Change, plan: Farm, records: Ledger) -> u8 {
+  line = make_change(pen, change, plan, records) catch e {
+    return match e {
+      io.Error(cause) => report_failed_save(cause)
+      PulseMayStart(held) =>
+        io.report(1, "penfeed: {pen.name} is held, but a pulse may yet start: {held.cause}")
+      Refusal(:unreadable(cause)) if change is :hand_fed(_) => report_failed_save(cause)
+      Refusal(refusal) => report_refusal(change, explain(refusal))
+      Damaged(damage) => report_refusal(change, "{damage}")
+      Away(away) => report_refusal(change, "{away}")
     }
-    :release(pen) => {
-      records.release(pen.name) catch e { return report_failed_save(e) }
-      "{pen.name}: released\n"
-    }
-    :hand_fed(pen, grams) => record_hand_feed(pen, grams, plan, records) catch e {
-      if e is io.Error(cause) { return report_failed_save(cause) }
-      return io.report(1, "penfeed: the feed wasn't recorded: {e}")
-    }
-    :take_back(pen, grams) => take_back(pen, grams, plan, records) catch e {
-      if e is io.Error(cause) { return report_failed_save(cause) }
-      return io.report(1, "penfeed: nothing was taken back: {e}")
-    }
-    :status(date) => return show_status(date, plan, records)
   }
 
   io.write_stdout(line) catch e {
@@ -55,6 +45,22 @@ pub fn run(command: Command, plan: Farm, folder: Path) -> u8 {
   }
 
   0
+}
+
+// Returns the line to print.
+fn make_change(pen: Pen, change: Change, plan: Farm, records: Ledger) -> Text {
+  match change {
+    :hold => {
+      records.hold(pen.name)
+      "{pen.name}: held\n"
+    }
+    :release => {
+      records.release(pen.name)
+      "{pen.name}: released\n"
+    }
+    :hand_fed(grams) => record_hand_feed(pen, grams, plan, records)
+    :take_back(grams) => take_back(pen, grams, plan, records)
+  }
 }
 
 // Returns the pen's status line.
@@ -100,10 +106,34 @@ fn describe_new_count(pen: Pen, count: Count, records: Ledger) -> Text {
   report.status_line(pen, count, is_held(pen, records))
 }
 
+// ## Wording a change that failed
+
 // A disk can fail after it has taken the change.
 fn report_failed_save(cause: io.Error) -> u8 {
   io.report(1, "penfeed: can't save to the ledger: {cause}. See --status before you try again")
 }
+
+// Only an entry and a take-back read a count, so no other change can be refused.
+fn report_refusal(change: Change, reason: LogLine) -> u8 {
+  if change is :take_back(_) {
+    io.report(1, "penfeed: nothing was taken back: {reason}")
+  } else {
+    io.report(1, "penfeed: the feed wasn't recorded: {reason}")
+  }
+}
+
+fn explain(refusal: Refusal) -> LogLine {
+  match refusal {
+    :unreadable(cause) => "the count can't be read: {cause}"
+    :too_much_to_count => "the day's hand feed would be more than can be counted"
+    :too_little_by_hand(count) => {
+      (total, by_hand) = (count.fed_grams(), count.by_hand.fed_grams())
+      "today's total is {total} g, and only its {by_hand} g of hand feed can come off"
+    }
+  }
+}
+
+// ## The status
 
 fn show_status(asked: Date?, plan: Farm, records: Ledger) -> u8 {
   claim never uses files except [files.read]

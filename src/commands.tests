@@ -476,6 +476,29 @@ test "a change that can't be saved ends with 1" {
   })
 }
 
+test "an entry or a take-back says in full why it can't go by the day's count" {
+  file = "ledger/2027-03-01.a1.hand.json"
+  damaged = `"2027-03-01.a1.hand.json" is damaged: the meals add up to more than was fed`
+  unreadable = "\"{file}\": it's a folder"
+  (command, is_damaged, message) = each(
+    ("--hand-fed", true, "the feed wasn't recorded: {damaged}"),
+    ("--take-back", true, "nothing was taken back: {damaged}"),
+    (
+      "--hand-fed",
+      false,
+      "can't save to the ledger: {unreadable}. See --status before you try again",
+    ),
+    ("--take-back", false, "nothing was taken back: the count can't be read: {unreadable}"),
+  )
+
+  with_old_ledger(() => {
+    // A stray file inside it makes it a folder.
+    write_file(if is_damaged { file } else { "{file}/stray" }, count_json(0, 0, [("08:00:00", 1)]))
+    expect give("{command} A1 --grams 1")
+      == CommandResult { exit_code: 1, stderr: "penfeed: {message}\n" }
+  })
+}
+
 test "a change whose line is lost says that it was made" {
   with_old_ledger(() => {
     process = start_command("farm.json --ledger ledger --hold A1")

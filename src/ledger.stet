@@ -74,8 +74,7 @@ fn Ledger.write_file(self, file: Str, tally: Tally) {
 
 // ## File names
 
-// This alone keeps the farm file's spelling, as earlier versions did. pulses.stet adds up the
-// others.
+// This alone keeps the farm file's spelling. ledger/pulses.stet adds up a pen's spellings.
 fn pulse_file_name(pen: Str, date: Date) -> Text { "{date}.{pen}.json" }
 
 fn hand_file_name(pen: Str, date: Date) -> Text { "{date}.{common_spelling(pen)}.hand.json" }

@@ -83,14 +83,14 @@ Options is cli.Cli {
 // Returns none if the farm is to be run.
 fn Options.command(self, plan: Farm) -> Command? {
   var asked = List<Command>()
-  if @hold is some(name) { asked.push(:hold(find_pen(name, plan))) }
-  if @release is some(name) { asked.push(:release(find_pen(name, plan))) }
+  if @hold is some(name) { asked.push(:change(find_pen(name, plan), :hold)) }
+  if @release is some(name) { asked.push(:change(find_pen(name, plan), :release)) }
   if @hand_fed is some(name) and @grams is some(grams) {
-    asked.push(:hand_fed(find_pen(name, plan), grams))
+    asked.push(:change(find_pen(name, plan), :hand_fed(grams)))
   }
 
   if @take_back is some(name) and @grams is some(grams) {
-    asked.push(:take_back(find_pen(name, plan), grams))
+    asked.push(:change(find_pen(name, plan), :take_back(grams)))
   }
 
   if @status { asked.push(:status(@date)) }

@@ -2,12 +2,6 @@
 // nor a command can save over the other's feed.
 part of ledger
 
-pub type TooMuchByHand {}
-
-pub TooMuchByHand is Shown {
-  fn text(self) -> LogLine { "the day's hand feed would be more than can be counted" }
-}
-
 pub fn Ledger.load_hand_feed(self, pen: Str, date: Date) -> HandFeed {
   claim if succeeds {
     last Ledger.read_file(file: hand_file_name(pen, date)) returned saved
@@ -21,6 +15,9 @@ pub fn Ledger.load_hand_feed(self, pen: Str, date: Date) -> HandFeed {
 pub fn Ledger.load_count(self, pen: Str, date: Date) -> Count {
   Count { pulses: @load(pen, date), by_hand: @load_hand_feed(pen, date) }
 }
+
+// Why the day's hand feed was left as it was.
+pub type Refusal = unreadable(io.Error) | too_much_to_count | too_little_by_hand(Count)
 
 // Returns the day's count with the entry. Once it has, every pulse that starts allows for the
 // entry, and that survives a power cut.
@@ -37,25 +34,11 @@ pub fn Ledger.add_hand_feed(self, pen: Str, date: Date, entry: HandFeed) -> Coun
       }
   }
 
-  _pen_lock = @lock_pen(pen, command_wait)
-  earlier = @load_count(pen, date)
-  by_hand = earlier.by_hand.plus(entry) else fail TooMuchByHand {}
-  @write_file(hand_file_name(pen, date), by_hand.tally)
-  Count { ..earlier, by_hand }
-}
-
-pub type NotTakenBack = unreadable(io.Error) | too_little_by_hand(Count)
-
-pub NotTakenBack is Shown {
-  fn text(self) -> LogLine {
-    match self {
-      :unreadable(cause) => "the count can't be read: {cause}"
-      :too_little_by_hand(count) => {
-        (total, by_hand) = (count.fed_grams(), count.by_hand.fed_grams())
-        "today's total is {total} g, and only its {by_hand} g of hand feed can come off"
-      }
-    }
-  }
+  @change_hand_feed(
+    pen,
+    date,
+    count => count.by_hand.plus(entry) else fail Refusal.too_much_to_count,
+  )
 }
 
 // Returns the day's count without `grams` of its hand feed. Once it has, that survives a power cut.
@@ -84,10 +67,22 @@ pub fn Ledger.take_back(
       }
   }
 
+  @change_hand_feed(pen, date, count => {
+    count.by_hand.after_take_back(grams, open_meal) else fail Refusal.too_little_by_hand(count)
+  })
+}
+
+// Saves the hand feed that `change` makes of the day's count, and returns the new count. The pen's
+// lock is kept throughout, so that no other command's change is lost.
+fn Ledger.change_hand_feed(
+  self,
+  pen: Str,
+  date: Date,
+  change: fn(Count) -> HandFeed fails Refusal,
+) -> Count {
   _pen_lock = @lock_pen(pen, command_wait)
-  earlier = @load_count(pen, date) catch io.Error(cause) { fail NotTakenBack.unreadable(cause) }
-  by_hand = earlier.by_hand.after_take_back(grams, open_meal)
-    else fail NotTakenBack.too_little_by_hand(earlier)
+  earlier = @load_count(pen, date) catch io.Error(cause) { fail Refusal.unreadable(cause) }
+  by_hand = change(earlier)
   @write_file(hand_file_name(pen, date), by_hand.tally)
   Count { ..earlier, by_hand }
 }
