@@ -141,7 +141,7 @@ fn show_status(asked: Date?, plan: Farm, records: Ledger) -> u8 {
   date = asked else plan.calendar.date(Clock.now())
   var text = "", exit_code: u8 = 0
   for pen in plan.pens() {
-    count = read_count(pen, date, records)
+    count = report.count_or_log(pen.name, () => records.load_count(pen.name, date))
     if count is none { exit_code = 1 }
     text += if asked is none {
       report.status_line(pen, count, is_held(pen, records))
@@ -158,12 +158,4 @@ fn is_held(pen: Pen, records: Ledger) -> Bool {
   hold = records.hold_on(pen.name)
   if hold is :unreadable(_) | :no_ledger(_) { Log.line("{pen.name}: {hold}") }
   hold.is_held()
-}
-
-// Returns none, and logs why, if the count can't be read.
-fn read_count(pen: Pen, date: Date, records: Ledger) -> Count? {
-  records.load_count(pen.name, date) catch e {
-    Log.line("{pen.name}: can't read the ledger: {e}")
-    return none
-  }
 }

@@ -165,25 +165,27 @@ pub fn Feeder.report(edit self, date: Date, records: Ledger) -> PenReport {
 
 // Returns none, and logs why, if the day's count can't be read.
 fn Feeder.read_count(edit self, date: Date, records: Ledger) -> Count? {
-  by_hand = {
-    @turn_to(date, records)
-    records.load_hand_feed(@pen.name, date)
-  } catch e {
-    Log.line("{@pen.name}: can't read the ledger: {e}")
-    return none
-  }
-
-  Count { pulses: try @day?.tally, by_hand }
+  name = copy @pen.name
+  report.count_or_log(name, () => Count {
+    pulses: @tally_on(date, records),
+    by_hand: records.load_hand_feed(name, date),
+  })
 }
 
-fn Feeder.turn_to(edit self, date: Date, records: Ledger) {
-  if @day?.date != date { @day = Day { date, tally: records.load(@pen.name, date) } }
+// Only this feeder writes the pen's pulses, so it loads them once, and keeps them until another
+// day's are needed.
+fn Feeder.tally_on(edit self, date: Date, records: Ledger) -> Tally {
+  if @day is some(day) and day.date == date { return day.tally }
+  tally = records.load(@pen.name, date)
+  @day = Day { date, tally }
+  tally
 }
 
 fn Feeder.serve(edit self, serving: Serving, plan: Farm, records: Ledger) -> Pulse? {
-  @turn_to(serving.date, records)
-  edit day = @day else panic("the day was just loaded")
-  pulse = try feed_pulse(edit day.tally, @pen, @blower, serving, plan, records)
+  var tally = @tally_on(serving.date, records)
+  sent = feed_pulse(edit tally, @pen, @blower, serving, plan, records)
+  @day = Day { date: serving.date, tally }
+  pulse = try sent
   if pulse.outcome is not :refused { @run.fed_grams += pulse.grams }
   if pulse.outcome is :unconfirmed { @run.unconfirmed_grams += pulse.grams }
   pulse

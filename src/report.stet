@@ -16,6 +16,14 @@ pub data PenReport {
   is_held: Bool,
 }
 
+// Returns none, and logs why, if `load` fails. The count is then shown as unknown.
+pub fn count_or_log<E: Shown>(pen: Str, load: fn() -> Count fails E) -> Count? {
+  load() catch e {
+    Log.line("{pen}: can't read the ledger: {e}")
+    return none
+  }
+}
+
 pub fn text(reports: [PenReport]) -> Text {
   claim result == reports.flat_map(report => report.line().bytes)
 
