@@ -18,8 +18,9 @@ const idle_interval = 1s
 // each pen, in the farm file's order.
 pub fn run(plan: Farm, records: Ledger) -> List<PenReport> {
   // Each pulse is for a pen just as the farm lists it, and goes to the blower that lists it.
-  claim before feeder.feed_pulse(_, pen, site, _, farm, _) {
-    identical(farm, plan) and any blower in plan.blowers { lists(blower, pen, site) }
+  claim before feeder.Turn.feed_pulse(turn, _) {
+    identical(turn.plan, plan)
+      and any blower in plan.blowers { lists(blower, turn.pen, turn.blower) }
   }
 
   // Each blower is worked by one task, and no other sends pulses.
@@ -28,7 +29,7 @@ pub fn run(plan: Farm, records: Ledger) -> List<PenReport> {
   }
 
   claim work_blower.calls.size == plan.blowers.size
-  claim never uses feeder.feed_pulse except [work_blower]
+  claim never uses feeder.Turn.feed_pulse except [work_blower]
 
   // Each task ends with a feeder for each of its pens, and there's a report with each one's total.
   claim every work_blower(_, _, _) returned feeders {
@@ -84,8 +85,8 @@ spec fn are_feeders_of(feeders: [Feeder], blower: Blower) -> Bool {
 // Serves the blower's pens until the task is canceled, and returns their feeders.
 fn work_blower(blower: Blower, plan: Farm, records: Ledger) -> List<Feeder> {
   claim are_feeders_of(result, blower)
-  claim before feeder.feed_pulse(_, pen, site, _, farm, _) {
-    identical(farm, plan) and lists(blower, pen, site)
+  claim before feeder.Turn.feed_pulse(turn, _) {
+    identical(turn.plan, plan) and lists(blower, turn.pen, turn.blower)
   }
 
   // No pulse starts while another is waiting for its answer.

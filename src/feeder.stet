@@ -39,25 +39,25 @@ pub type Feeder {
     identical(@pen, old @pen) and identical(@blower, old @blower)
   }
   claim every method {
-    before feed_pulse(_, pen, blower, _, _, _) {
-      identical(pen, old @pen) and identical(blower, old @blower)
+    before Turn.feed_pulse(turn, _) {
+      identical(turn.pen, old @pen) and identical(turn.blower, old @blower)
     }
   }
   // A pulse is charged to this pen's tally for the meal's day.
   claim every method {
-    before feed_pulse(tally, _, _, serving, _, _) {
-      is_tally_for(tally, old @pen, serving.date, old @day)
+    before Turn.feed_pulse(turn, tally) {
+      is_tally_for(tally, old @pen, turn.serving.date, old @day)
     }
   }
   // A turn has one pulse at most. The tally is kept as that left it, and nothing else changes it.
-  claim every method { feed_pulse.calls.size <= 1 }
+  claim every method { Turn.feed_pulse.calls.size <= 1 }
   claim every method {
-    every feed_pulse(tally, _, _, serving, _, _) returned _ {
-      identical(@day, Day { date: serving.date, tally })
+    every Turn.feed_pulse(turn, tally) returned _ {
+      identical(@day, Day { date: turn.serving.date, tally })
     }
   }
   claim every method {
-    if feed_pulse never returned _ and @day is some(day) {
+    if Turn.feed_pulse never returned _ and @day is some(day) {
       is_tally_for(day.tally, @pen, day.date, old @day)
     }
   }
@@ -83,7 +83,7 @@ spec fn is_tally_for(tally: Tally, pen: Pen, date: Date, kept: Day?) -> Bool {
 
 // All that the pulses so far count for.
 pub spec fn fed_so_far() -> Int {
-  feed_pulse.calls.sum(call => {
+  Turn.feed_pulse.calls.sum(call => {
     if call.result is some(some(pulse)) and pulse.outcome is not :refused { pulse.grams } else { 0 }
   })
 }
@@ -183,7 +183,7 @@ fn Feeder.tally_on(edit self, date: Date, records: Ledger) -> Tally {
 
 fn Feeder.serve(edit self, serving: Serving, plan: Farm, records: Ledger) -> Pulse? {
   var tally = @tally_on(serving.date, records)
-  sent = feed_pulse(edit tally, @pen, @blower, serving, plan, records)
+  sent = Turn { pen: @pen, blower: @blower, serving, plan, records }.feed_pulse(edit tally)
   @day = Day { date: serving.date, tally }
   pulse = try sent
   if pulse.outcome is not :refused { @run.fed_grams += pulse.grams }
@@ -191,12 +191,15 @@ fn Feeder.serve(edit self, serving: Serving, plan: Farm, records: Ledger) -> Pul
   pulse
 }
 
-// Returns whether a pulse that's owed may start now. If only oxygen keeps it back, that's logged.
-fn clear_or_log_pause(pen: Pen, serving: Serving, plan: Farm) -> Bool {
-  if plan.calendar.serving(pen.meals, Clock.now()) != serving or is_stopping() { return false }
-  verdict = monitor.verdict(pen)
-  if verdict is not :safe { monitor.log_pause(pen, verdict) }
-  verdict is :safe
+// ## One pulse
+
+// A pen's turn at its blower, during one of its meals.
+pub data Turn {
+  pen: read Pen,
+  blower: read web.Site,
+  serving: Serving,
+  plan: read Farm,
+  records: read Ledger,
 }
 
 // This has a name of its own so that a claim can ask about it.
@@ -232,53 +235,49 @@ spec fn was_cleared(pen: Pen, serving: Serving, plan: Farm) -> Bool {
 }
 
 // Returns none if no pulse was asked for. Fails, with nothing sent, if the ledger can't be kept.
-fn feed_pulse(
-  edit tally: Tally,
-  pen: Pen,
-  blower: web.Site,
-  serving: Serving,
-  plan: Farm,
-  records: Ledger,
-) -> Pulse? {
+fn Turn.feed_pulse(self, edit tally: Tally) -> Pulse? {
   // A pulse goes only to this pen, through this blower, which has the farm's whole timeout for it.
   claim before devices.send_pulse(call) {
-    identical(call.blower, blower) and call.pen == pen.name and call.timeout == plan.pulse_timeout
+    identical(call.blower, @blower)
+      and call.pen == @pen.name
+      and call.timeout == @plan.pulse_timeout
   }
 
   // The ledger first has a tally that counts it and fits the ration.
   claim before devices.send_pulse(call) {
     last Ledger.save(_, saved_pen, date, saved) returned _
-      and saved_pen == pen.name
-      and date == serving.date
-      and has_more(saved, old tally, serving.meal, call.grams)
-      and saved.fed_grams <= pen.daily_ration
+      and saved_pen == @pen.name
+      and date == @serving.date
+      and has_more(saved, old tally, @serving.meal, call.grams)
+      and saved.fed_grams <= @pen.daily_ration
   }
 
   // It's of the manager's size, unless a smaller one finishes the ration or the meal.
   claim before devices.send_pulse(call) {
     any Ledger.load_hand_feed(_, name, date) returned by_hand {
-      name == pen.name
-        and date == serving.date
-        and call.grams == min(pen.pulse_grams, room(pen, serving.meal, old tally, by_hand))
+      name == @pen.name
+        and date == @serving.date
+        and call.grams == min(@pen.pulse_grams, room(@pen, @serving.meal, old tally, by_hand))
     }
   }
 
   // It was cleared after that save, and after the blower was reached, since either can take long.
   claim before devices.send_pulse(_) {
-    after Ledger.save returned _ { was_cleared(pen, serving, plan) }
+    after Ledger.save returned _ { was_cleared(@pen, @serving, @plan) }
   }
 
   claim before devices.send_pulse(_) {
-    devices.connect called and after devices.connect returned _ { was_cleared(pen, serving, plan) }
+    devices.connect called
+      and after devices.connect returned _ { was_cleared(@pen, @serving, @plan) }
   }
 
   // With the pen's lock taken, it was found not to be held, and its hand feed left room for it.
   claim before devices.send_pulse(call) {
-    Ledger.lock_pen(pen: pen.name) returned _
+    Ledger.lock_pen(pen: @pen.name) returned _
       and after Ledger.lock_pen returned _ {
-        (last Ledger.hold_on(pen: pen.name) returned :released)
-          and last Ledger.load_hand_feed(pen: pen.name, date: serving.date) returned by_hand
-          and call.grams <= room(pen, serving.meal, old tally, by_hand)
+        (last Ledger.hold_on(pen: @pen.name) returned :released)
+          and last Ledger.load_hand_feed(pen: @pen.name, date: @serving.date) returned by_hand
+          and call.grams <= room(@pen, @serving.meal, old tally, by_hand)
       }
   }
 
@@ -291,18 +290,18 @@ fn feed_pulse(
   // At most one pulse is sent, and it stays counted unless it was refused.
   claim devices.send_pulse.calls.size <= 1
   claim every devices.send_pulse(call) returned answer {
-    has_more(tally, old tally, serving.meal, counted(call.grams, answer))
+    has_more(tally, old tally, @serving.meal, counted(call.grams, answer))
   }
 
-  claim if devices.send_pulse never called { has_more(tally, old tally, serving.meal, 0) }
+  claim if devices.send_pulse never called { has_more(tally, old tally, @serving.meal, 0) }
 
   // No save goes to another pen or day, loses earlier feed, or leaves out a pulse that counts.
   claim before Ledger.save(_, name, date, saved) {
-    name == pen.name
-      and date == serving.date
+    name == @pen.name
+      and date == @serving.date
       and saved.fed_grams >= old tally.fed_grams
       and every devices.send_pulse(call) returned answer {
-        has_more(saved, old tally, serving.meal, counted(call.grams, answer))
+        has_more(saved, old tally, @serving.meal, counted(call.grams, answer))
       }
   }
 
@@ -318,21 +317,20 @@ fn feed_pulse(
     devices.send_pulse never called and identical(tally, old tally)
   }
 
-  by_hand = tasks.uncanceled(forever, () => records.load_hand_feed(pen.name, serving.date))
-  var charged = Count { pulses: tally, by_hand }
-  grams = try charged.charge(serving.meal, pen.pulse_grams, pen.daily_ration)
-  if not clear_or_log_pause(pen, serving, plan) { return none }
-  tasks.uncanceled(forever, () => records.save(pen.name, serving.date, charged.pulses))
+  var charged = @count_with(tally)
+  grams = try charged.charge(@serving.meal, @pen.pulse_grams, @pen.daily_ration)
+  if not @clear_or_log_pause() { return none }
+  @save(charged.pulses)
 
-  call = devices.connect(blower, pen.name, grams, plan.pulse_timeout)
+  call = devices.connect(@blower, @pen.name, grams, @plan.pulse_timeout)
 
-  cleared = last_check(grams, tally, pen, serving, plan, records) catch e {
-    save_settled(tally, pen, serving.date, records)
+  cleared = @last_check(grams, tally) catch e {
+    @save_settled(tally)
     fail e
   }
 
   pen_lock = take cleared else {
-    save_settled(tally, pen, serving.date, records)
+    @save_settled(tally)
     return none
   }
 
@@ -341,30 +339,47 @@ fn feed_pulse(
   outcome = devices.outcome(answer)
   match outcome {
     :confirmed => tally.confirm(grams)
-    :refused => tally.refund(serving.meal.at, grams)
+    :refused => tally.refund(@serving.meal.at, grams)
     :unconfirmed => {}
   }
 
-  Log.line("{pen.name}: a pulse of {grams} g was {outcome}: {answer}")
-  if outcome is not :unconfirmed { save_settled(tally, pen, serving.date, records) }
+  Log.line("{@pen.name}: a pulse of {grams} g was {outcome}: {answer}")
+  if outcome is not :unconfirmed { @save_settled(tally) }
   Pulse { grams, outcome }
 }
 
 // A hold, hand feed, a low reading, the meal's end or a signal may have come during the save or the
 // connect. Returns the pen's lock if a pulse of `grams`, which isn't in `tally`, may still start.
-fn last_check(
-  grams: Portion,
-  tally: Tally,
-  pen: Pen,
-  serving: Serving,
-  plan: Farm,
-  records: Ledger,
-) -> io.Lock? {
-  pen_lock = tasks.uncanceled(forever, () => records.lock_pen(pen.name, lock_wait))
-  if records.hold_on(pen.name).is_held() { return none }
-  by_hand = tasks.uncanceled(forever, () => records.load_hand_feed(pen.name, serving.date))
-  if Count { pulses: tally, by_hand }.owed(serving.meal, pen.daily_ration) < grams { return none }
-  if clear_or_log_pause(pen, serving, plan) { pen_lock } else { none }
+fn Turn.last_check(self, grams: Portion, tally: Tally) -> io.Lock? {
+  pen_lock = tasks.uncanceled(forever, () => @records.lock_pen(@pen.name, lock_wait))
+  if @records.hold_on(@pen.name).is_held() { return none }
+  if @count_with(tally).owed(@serving.meal, @pen.daily_ration) < grams { return none }
+  if @clear_or_log_pause() { pen_lock } else { none }
+}
+
+// Returns whether a pulse that's owed may start now. If only oxygen keeps it back, that's logged.
+fn Turn.clear_or_log_pause(self) -> Bool {
+  if @plan.calendar.serving(@pen.meals, Clock.now()) != @serving or is_stopping() { return false }
+  verdict = monitor.verdict(@pen)
+  if verdict is not :safe { monitor.log_pause(@pen, verdict) }
+  verdict is :safe
+}
+
+// These pulses, and the hand feed as it stands now.
+fn Turn.count_with(self, pulses: Tally) -> Count {
+  by_hand = tasks.uncanceled(forever, () => @records.load_hand_feed(@pen.name, @serving.date))
+  Count { pulses, by_hand }
+}
+
+fn Turn.save(self, tally: Tally) {
+  tasks.uncanceled(forever, () => @records.save(@pen.name, @serving.date, tally))
+}
+
+// If this fails, the ledger just has the pulse as unconfirmed until the next save.
+fn Turn.save_settled(self, tally: Tally) {
+  @save(tally) catch e {
+    Log.line("{@pen.name}: the ledger may still have the last pulse as unconfirmed: {e}")
+  }
 }
 
 // The client sends a request's last byte and waits for the answer in one call. So the lock is let
@@ -381,11 +396,4 @@ fn send_and_unlock(take call: devices.PulseCall, take pen_lock: io.Lock) -> web.
       lock = none
     },
   )
-}
-
-// If this fails, the ledger just has the pulse as unconfirmed until the next save.
-fn save_settled(tally: Tally, pen: Pen, date: Date, records: Ledger) {
-  tasks.uncanceled(forever, () => records.save(pen.name, date, tally)) catch e {
-    Log.line("{pen.name}: the ledger may still have the last pulse as unconfirmed: {e}")
-  }
 }

@@ -19,8 +19,8 @@ import ./ration { Portion }
 import ./report
 
 // No pulse can get around the claims of `feed_pulse`.
-claim never uses network except [feeder.feed_pulse, devices.read_probe]
-claim never uses feeder.feed_pulse except [feeder.Feeder.take_turn]
+claim never uses network except [feeder.Turn.feed_pulse, devices.read_probe]
+claim never uses feeder.Turn.feed_pulse except [feeder.Feeder.take_turn]
 
 // Nor around those of `dispatch.run`, which keep each blower to one pen at a time.
 claim never uses feeder.Feeder.take_turn except [dispatch.run]
@@ -40,7 +40,7 @@ claim never uses files except [
   Ledger.lock_pen,
 ]
 
-claim never uses Ledger.save except [feeder.feed_pulse]
+claim never uses Ledger.save except [feeder.Turn.feed_pulse]
 claim never uses Ledger.hold except [commands.run]
 claim never uses Ledger.release except [commands.run]
 claim never uses Ledger.add_hand_feed except [commands.run]
