@@ -10,6 +10,7 @@ import ./ledger { Ledger }
 import ./monitor { LoggedVerdicts, PauseLog, Readings, Summaries }
 import ./report { PenReport }
 import ./schedule { Calendar }
+import ./shutdown
 
 // An idle blower looks for work this often, and so it also follows a clock that has been set.
 const idle_interval = 1s
@@ -66,7 +67,7 @@ fn report_on(take feeders: List<Feeder>, calendar: Calendar, records: Ledger) ->
   var reports = List<PenReport>()
   for edit each in feeders {
     each.end_meals(calendar, now, records)  // A meal may have ended since its last turn.
-    reports.push(tasks.uncanceled(forever, () => each.report(calendar.date(now), records)))
+    reports.push(shutdown.waits_for(() => each.report(calendar.date(now), records)))
   }
 
   reports
@@ -110,7 +111,7 @@ fn work_blower(blower: Blower, plan: Farm, records: Ledger) -> List<Feeder> {
 
   // An earlier run may have been killed in the middle of a pulse.
   if not wait_out_pulse(blower, plan) { return feeders }
-  while not tasks.is_canceled() {
+  while not shutdown.has_begun() {
     var was_idle = true
     for edit feeder in feeders {
       outcome = feeder.take_turn(plan, records) else continue

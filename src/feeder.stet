@@ -10,6 +10,7 @@ import ./monitor
 import ./ration { Count, HandFeed, Meal, Portion, Tally }
 import ./report { PenReport, RunTotal }
 import ./schedule { Calendar, Serving }
+import ./shutdown
 
 data Day { date: Date, tally: Tally }
 data Pulse { grams: Portion, outcome: Outcome }
@@ -104,7 +105,7 @@ pub fn Feeder.take_turn(edit self, plan: Farm, records: Ledger) -> Outcome? {
   if @check_hold(records) { return none }
 
   serving = try plan.calendar.serving(@pen.meals, now)
-  if Clock.monotonic() < @next_try or is_stopping() { return none }
+  if Clock.monotonic() < @next_try or shutdown.has_begun() { return none }
   sent = @serve(serving, plan, records) catch e {
     Log.line("{@pen.name}: not fed, since the ledger can't be kept: {e}")
     @back_off()
@@ -123,7 +124,7 @@ pub fn Feeder.end_meals(edit self, calendar: Calendar, now: Moment, records: Led
   @last_turn = now
   for ended in meals {
     // Each meal comes here only once, so a shutdown mustn't cut the read short.
-    count = tasks.uncanceled(forever, () => @read_count(ended.date, records)) else continue
+    count = shutdown.waits_for(() => @read_count(ended.date, records)) else continue
     missed = ended.meal.grams - count.fed_at(ended.meal.at)
     if missed > 0 {
       Log.line("{@pen.name}: the meal at {ended.meal.at} ended {missed} g short")
@@ -202,9 +203,6 @@ pub data Turn {
   records: read Ledger,
 }
 
-// This has a name of its own so that a claim can ask about it.
-fn is_stopping() -> Bool { tasks.is_canceled() }
-
 // A pulse counts as fed unless it was refused.
 spec fn counted(sent: Int, answer: web.SendResult) -> Int {
   if devices.outcome(answer) is :refused { 0 } else { sent }
@@ -228,7 +226,7 @@ spec fn room(pen: Pen, meal: Meal, pulses: Tally, by_hand: HandFeed) -> Int {
 // was still being served, on the same day.
 spec fn was_cleared(pen: Pen, serving: Serving, plan: Farm) -> Bool {
   (last monitor.verdict(pen) returned :safe)
-    and (last is_stopping returned false)
+    and (last shutdown.has_begun returned false)
     and any Clock.now returned now {
       plan.calendar.serving(pen.meals, now) == serving and plan.calendar.date(now) == serving.date
     }
@@ -351,7 +349,7 @@ fn Turn.feed_pulse(self, edit tally: Tally) -> Pulse? {
 // A hold, hand feed, a low reading, the meal's end or a signal may have come during the save or the
 // connect. Returns the pen's lock if a pulse of `grams`, which isn't in `tally`, may still start.
 fn Turn.last_check(self, grams: Portion, tally: Tally) -> io.Lock? {
-  pen_lock = tasks.uncanceled(forever, () => @records.lock_pen(@pen.name, lock_wait))
+  pen_lock = shutdown.waits_for(() => @records.lock_pen(@pen.name, lock_wait))
   if @records.hold_on(@pen.name).is_held() { return none }
   if @count_with(tally).owed(@serving.meal, @pen.daily_ration) < grams { return none }
   if @clear_or_log_pause() { pen_lock } else { none }
@@ -359,7 +357,10 @@ fn Turn.last_check(self, grams: Portion, tally: Tally) -> io.Lock? {
 
 // Returns whether a pulse that's owed may start now. If only oxygen keeps it back, that's logged.
 fn Turn.clear_or_log_pause(self) -> Bool {
-  if @plan.calendar.serving(@pen.meals, Clock.now()) != @serving or is_stopping() { return false }
+  if @plan.calendar.serving(@pen.meals, Clock.now()) != @serving or shutdown.has_begun() {
+    return false
+  }
+
   verdict = monitor.verdict(@pen)
   if verdict is not :safe { monitor.log_pause(@pen, verdict) }
   verdict is :safe
@@ -367,12 +368,12 @@ fn Turn.clear_or_log_pause(self) -> Bool {
 
 // These pulses, and the hand feed as it stands now.
 fn Turn.count_with(self, pulses: Tally) -> Count {
-  by_hand = tasks.uncanceled(forever, () => @records.load_hand_feed(@pen.name, @serving.date))
+  by_hand = shutdown.waits_for(() => @records.load_hand_feed(@pen.name, @serving.date))
   Count { pulses, by_hand }
 }
 
 fn Turn.save(self, tally: Tally) {
-  tasks.uncanceled(forever, () => @records.save(@pen.name, @serving.date, tally))
+  shutdown.waits_for(() => @records.save(@pen.name, @serving.date, tally))
 }
 
 // If this fails, the ledger just has the pulse as unconfirmed until the next save.

@@ -6,7 +6,6 @@ import cli
 import io
 import settings
 import sockets
-import tasks
 import time { Date }
 import ./commands { Command }
 import ./devices
@@ -17,6 +16,7 @@ import ./ledger { Ledger }
 import ./monitor
 import ./ration { Portion }
 import ./report
+import ./shutdown
 
 // No pulse can get around the claims of `feed_pulse`.
 claim never uses network except [feeder.Turn.feed_pulse, devices.read_probe]
@@ -136,7 +136,7 @@ fn feed_and_report(plan: Farm, records: Ledger) -> u8 {
 
   reports = dispatch.run(plan, records)
   text = report.text(reports)
-  tasks.uncanceled(forever, () => io.write_stdout(text)) catch e {
+  shutdown.waits_for(() => io.write_stdout(text)) catch e {
     return io.report(1, "penfeed: the report was lost: {e}")
   }
 
