@@ -5,6 +5,7 @@ import time { Date }
 import web
 import ./devices { Outcome }
 import ./farm { Farm, Pen }
+import ./hold_log { HoldLog }
 import ./ledger { Ledger }
 import ./monitor
 import ./ration { Count, HandFeed, Meal, Portion, Tally }
@@ -32,8 +33,7 @@ pub type Feeder {
   pub readonly run: RunTotal = RunTotal {},
   next_try: MonotonicTime = MonotonicTime.distant_past(),
   retry_delay: Duration = first_retry_delay,
-  was_held: Bool = false,   // as it was last logged
-  had_ledger: Bool = true,  // likewise
+  hold_log: HoldLog = HoldLog.new(),
 }
   // A feeder stays with one pen and one blower, and its pulses go by those.
   claim every method {
@@ -135,17 +135,8 @@ pub fn Feeder.end_meals(edit self, calendar: Calendar, now: Moment, records: Led
 // Returns whether the pen is held, or has to be taken as held, and logs any change.
 fn Feeder.check_hold(edit self, records: Ledger) -> Bool {
   hold = records.hold_on(@pen.name)
-  if hold is :no_ledger(cause) {
-    if @had_ledger { Log.line("{@pen.name}: not fed, since {cause}") }
-    @had_ledger = false
-    return true
-  }
-
-  if not @had_ledger { Log.line("{@pen.name}: the ledger is back") }
-  @had_ledger = true
-  if hold.is_held() != @was_held { Log.line("{@pen.name}: {hold}") }
-  @was_held = hold.is_held()
-  @was_held
+  @hold_log.note(@pen.name, hold)
+  hold.is_held()
 }
 
 // The pen waits, and not its blower, since the fault may be in this pen's pipe alone. A retry is an
