@@ -94,15 +94,23 @@ fn Options.command(self, plan: Farm) -> Command? {
   }
 
   if @status { asked.push(:status(@date)) }
-  if asked.size > 1 or Env.args().count(word => word == "--status") > 1 {
-    fail cli.invalid("penfeed", "only one command can be given at a time")
-  }
-
+  if asked.size > 1 { fail too_many_commands() }
   command = try asked.pop()
-
-  // A run takes an option's last value, but a command mustn't drop part of what was asked.
-  _ = cli.read<Options>("penfeed", reject_repeats: true)
+  refuse_repeated_options()
   command
+}
+
+// A run takes an option's last value, but a command mustn't drop part of what was asked. Only a
+// first, lenient reading of the arguments tells which this is, so a command's are read again.
+fn refuse_repeated_options() {
+  // `reject_repeats` lets a flag be repeated. A List<Bool> would count it, but then the help would
+  // say that it may be.
+  if Env.args().count(word => word == "--status") > 1 { fail too_many_commands() }
+  _ = cli.read<Options>("penfeed", reject_repeats: true)
+}
+
+fn too_many_commands() -> cli.Error {
+  cli.invalid("penfeed", "only one command can be given at a time")
 }
 
 fn find_pen(name: cli.AnyText, plan: Farm) -> Pen {
