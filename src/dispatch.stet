@@ -112,9 +112,13 @@ fn work_blower(blower: Blower, plan: Farm, records: Ledger) -> List<Feeder> {
   // An earlier run may have been killed in the middle of a pulse.
   if not wait_out_pulse(blower, plan) { return feeders }
   while not shutdown.has_begun() {
+    invariant feeders.sum(each => each.run.fed_grams) == feeder.fed_so_far()
+
     var was_idle = true
-    for edit feeder in feeders {
-      outcome = feeder.take_turn(plan, records) else continue
+    for edit each in feeders {
+      invariant feeders.sum(one => one.run.fed_grams) == feeder.fed_so_far()
+
+      outcome = each.take_turn(plan, records) else continue
       was_idle = false
       if outcome is :unconfirmed and not wait_out_pulse(blower, plan) { return feeders }
     }
