@@ -1,6 +1,6 @@
 import system { FakeDisk }
 import time { TimeOfDay }
-import ./fixtures { count_json }
+import ./fixtures { count_json, no_hand_feed }
 import ./ration { Meal }
 
 fn disk_with_ledger() -> FakeDisk {
@@ -16,7 +16,7 @@ const tuesday = Date { year: 2027, month: 3, day: 2 }
 
 // Counts a pulse as fed, on a day with an ample ration and no hand feed.
 fn Tally.add_pulse(edit self, at: TimeOfDay, grams: Portion) {
-  var count = Count { pulses: self, by_hand: HandFeed.new() }
+  var count = Count { pulses: self, by_hand: no_hand_feed() }
   expect count.charge(Meal { at, grams: 900 }, grams, 900) == grams
   self = count.pulses
 }

@@ -87,8 +87,6 @@ pub fn Tally.refund(edit self, meal_time: TimeOfDay, grams: Portion) {
 // form. Staff only record feed that they've given, so none is in doubt, and all of it is confirmed.
 pub data HandFeed { tally: Tally }
 
-pub fn HandFeed.new() -> HandFeed { HandFeed { tally: Tally.new() } }
-
 // Feed that was given at one time, during the meal at `meal_time` if there was one.
 pub fn HandFeed.entry(grams: Portion, meal_time: TimeOfDay?) -> HandFeed {
   var by_meal = Map<TimeOfDay, Grams>()

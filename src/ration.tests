@@ -1,8 +1,10 @@
+import ./fixtures { no_hand_feed }
+
 fn meal(hour: time.Hour, grams: Grams) -> Meal {
   Meal { at: TimeOfDay { hour, minute: 0, second: 0, ms: 0 }, grams }
 }
 
-fn no_pulses(by_hand: HandFeed = HandFeed.new()) -> Count { Count { pulses: Tally.new(), by_hand } }
+fn no_pulses(by_hand: HandFeed = no_hand_feed()) -> Count { Count { pulses: Tally.new(), by_hand } }
 
 fn Count.charge_all(edit self, served: Meal, pulse_size: Portion, ration: Portion) -> List<Int> {
   var pulses = List<Int>()
@@ -80,7 +82,7 @@ fn meal_time(hour: FewHours?) -> TimeOfDay? { hour.map(known => meal(known, 0).a
 
 // Each entry has the hour of the meal that it was made in, if any.
 fn hand_feed(entries: [(FewHours?, SmallPortion)]) -> HandFeed {
-  var by_hand = HandFeed.new()
+  var by_hand = no_hand_feed()
   for (hour, grams) in entries {
     by_hand =
       by_hand.plus(HandFeed.entry(grams, meal_time(hour))) else panic("the entries are small")
