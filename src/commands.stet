@@ -68,7 +68,7 @@ fn record_hand_feed(pen: Pen, grams: Portion, plan: Farm, records: Ledger) -> Te
   // The whole amount is entered, once, for this pen.
   claim Ledger.add_hand_feed.calls.size == 1
   claim before Ledger.add_hand_feed(_, name, _, entry) {
-    name == pen.name and entry.fed_grams() == grams
+    name == pen.name and entry.tally.fed_grams == grams
   }
 
   now = Clock.now()
@@ -127,7 +127,7 @@ fn explain(refusal: Refusal) -> LogLine {
     :unreadable(cause) => "the count can't be read: {cause}"
     :too_much_to_count => "the day's hand feed would be more than can be counted"
     :too_little_by_hand(count) => {
-      (total, by_hand) = (count.fed_grams(), count.by_hand.fed_grams())
+      (total, by_hand) = (count.fed_grams(), count.by_hand.tally.fed_grams)
       "today's total is {total} g, and only its {by_hand} g of hand feed can come off"
     }
   }

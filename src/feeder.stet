@@ -208,8 +208,8 @@ spec fn has_more(tally: Tally, earlier: Tally, meal: Meal, grams: Int) -> Bool {
 // The most that the pen can get without passing its ration or its meal.
 spec fn room(pen: Pen, meal: Meal, pulses: Tally, by_hand: HandFeed) -> Int {
   min(
-    pen.daily_ration - pulses.fed_grams - by_hand.fed_grams(),
-    meal.grams - pulses.fed_at(meal.at) - by_hand.fed_at(meal.at),
+    pen.daily_ration - pulses.fed_grams - by_hand.tally.fed_grams,
+    meal.grams - pulses.fed_at(meal.at) - by_hand.tally.fed_at(meal.at),
   )
 }
 

@@ -98,10 +98,6 @@ fn HandFeed.of(fed_grams: Grams, take grams_by_meal: Map<TimeOfDay, Grams>) -> H
   HandFeed { tally: Tally { fed_grams, confirmed_grams: fed_grams, grams_by_meal } }
 }
 
-pub fn HandFeed.fed_grams(self) -> Grams { @tally.fed_grams }
-
-pub fn HandFeed.fed_at(self, meal_time: TimeOfDay) -> Grams { @tally.fed_at(meal_time) }
-
 // Returns none if a sum doesn't fit.
 pub fn HandFeed.plus(self, entry: HandFeed) -> HandFeed? {
   HandFeed { tally: try @tally.plus(entry.tally) }
@@ -112,26 +108,29 @@ pub fn HandFeed.plus(self, entry: HandFeed) -> HandFeed? {
 // Returns none if there isn't that much.
 pub fn HandFeed.after_take_back(self, grams: Portion, open_meal: TimeOfDay?) -> HandFeed? {
   require @tally.covers_its_meals()
-  claim (result is none) == (grams > @fed_grams())
+  claim (result is none) == (grams > @tally.fed_grams)
 
   // The whole amount comes off the total, and off the open meal as far as that goes.
   claim if result is some(left) {
-    left.fed_grams() == @fed_grams() - grams
-      and if open_meal is some(at) { @fed_at(at) - left.fed_at(at) == min(grams, @fed_at(at)) }
+    left.tally.fed_grams == @tally.fed_grams - grams
+      and if open_meal is some(at) {
+        @tally.fed_at(at) - left.tally.fed_at(at) == min(grams, @tally.fed_at(at))
+      }
   }
 
   // It can't starve a pen, by adding to a meal or by leaving a count that's taken as damaged.
   claim if result is some(left) {
-    left.tally.covers_its_meals() and every at: TimeOfDay { left.fed_at(at) <= @fed_at(at) }
+    left.tally.covers_its_meals()
+      and every at: TimeOfDay { left.tally.fed_at(at) <= @tally.fed_at(at) }
   }
 
-  fed_grams = try Grams.of(@fed_grams() - grams)
-  in_open_meal = if open_meal is some(at) { max(0, @fed_at(at) - grams) } else { 0 }
+  fed_grams = try Grams.of(@tally.fed_grams - grams)
+  in_open_meal = if open_meal is some(at) { max(0, @tally.fed_at(at) - grams) } else { 0 }
 
   // The other meals keep what they had, as far as the new total goes.
   var by_meal = Map<TimeOfDay, Grams>(), unassigned: Grams = fed_grams - in_open_meal
   for at, had in @tally.grams_by_meal {
-    invariant every done, kept in by_meal { not _rest.has(done) and kept <= @fed_at(done) }
+    invariant every done, kept in by_meal { not _rest.has(done) and kept <= @tally.fed_at(done) }
     invariant if open_meal is some(open) and not _rest.has(open) {
       (by_meal.get(open) else 0) == in_open_meal
         and by_meal.values().sum(kept => i128(kept)) + unassigned == fed_grams
@@ -156,10 +155,10 @@ pub fn HandFeed.after_take_back(self, grams: Portion, open_meal: TimeOfDay?) -> 
 // All that a pen has had on one day. Each part fits in an Int, but their sum may not.
 pub data Count { pulses: Tally, by_hand: HandFeed }
 
-pub fn Count.fed_grams(self) -> i128 { i128(@pulses.fed_grams) + @by_hand.fed_grams() }
+pub fn Count.fed_grams(self) -> i128 { i128(@pulses.fed_grams) + @by_hand.tally.fed_grams }
 
 pub fn Count.fed_at(self, meal_time: TimeOfDay) -> i128 {
-  i128(@pulses.fed_at(meal_time)) + @by_hand.fed_at(meal_time)
+  i128(@pulses.fed_at(meal_time)) + @by_hand.tally.fed_at(meal_time)
 }
 
 // What's still to be sent for this meal. It's less than the meal lacks if the ration would run out
@@ -170,8 +169,8 @@ pub fn Count.owed(self, meal: Meal, daily_ration: Portion) -> Grams {
 
 // Counts the meal's next pulse as fed, and returns its size, or none if nothing is owed.
 pub fn Count.charge(edit self, meal: Meal, pulse_size: Portion, daily_ration: Portion) -> Portion? {
-  spec ration_room = daily_ration - (old @by_hand).fed_grams()
-  spec meal_room = meal.grams - (old @by_hand).fed_at(meal.at)
+  spec ration_room = daily_ration - (old @by_hand).tally.fed_grams
+  spec meal_room = meal.grams - (old @by_hand).tally.fed_at(meal.at)
   claim if result is some(grams) {
     // The whole pulse is counted, and takes the pen past neither its ration nor its meal.
     @pulses.fed_grams == old @pulses.fed_grams + grams

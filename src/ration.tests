@@ -103,8 +103,8 @@ test "a take-back comes off the open meal, then feed between meals, then the mos
   )
 
   left = entered.after_take_back(grams, meal_time(10)) else panic("there's that much")
-  expect left.fed_grams() == 14 - grams
-  expect [8, 9, 10].map(hour => left.fed_at(meal(hour, 0).at)) == by_meal
+  expect left.tally.fed_grams == 14 - grams
+  expect [8, 9, 10].map(hour => left.tally.fed_at(meal(hour, 0).at)) == by_meal
   expect entered.after_take_back(15, meal_time(10)) is none
 }
 
@@ -126,9 +126,9 @@ test "a take-back matches removing a gram at a time" (
       _ = counted.remove(counted.find(open_hour) else counted.find(none) else (counted.size - 1))
     }
 
-    expect by_hand.fed_grams() == counted.size and by_hand.tally.unconfirmed_grams() == 0
+    expect by_hand.tally.fed_grams == counted.size and by_hand.tally.unconfirmed_grams() == 0
     for hour in 8..=10 {
-      expect by_hand.fed_at(meal(hour, 0).at) == counted.count(given_at => given_at == hour)
+      expect by_hand.tally.fed_at(meal(hour, 0).at) == counted.count(given_at => given_at == hour)
     }
   }
 }

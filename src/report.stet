@@ -50,7 +50,7 @@ pub fn dated_line(pen: Pen, count: Count?, date: Date) -> Text {
 fn amount(count: Count?, daily_ration: Portion?) -> Text {
   known = count else return "an unknown amount"
   out_of = daily_ration.map(grams => " of {grams} g") else ""
-  details = brackets(known.pulses.unconfirmed_grams(), known.by_hand.fed_grams())
+  details = brackets(known.pulses.unconfirmed_grams(), known.by_hand.tally.fed_grams)
   "{known.fed_grams()} g{out_of}{details}"
 }
 

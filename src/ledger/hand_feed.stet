@@ -30,7 +30,7 @@ pub fn Ledger.add_hand_feed(self, pen: Str, date: Date, entry: HandFeed) -> Coun
       and Ledger.lock_pen(pen: pen) returned _
       and after Ledger.lock_pen returned _ {
         last Ledger.load_hand_feed(pen: pen, date: date) returned earlier
-          and saved.fed_grams == earlier.fed_grams() + entry.fed_grams()
+          and saved.fed_grams == earlier.tally.fed_grams + entry.tally.fed_grams
       }
   }
 
@@ -61,9 +61,11 @@ pub fn Ledger.take_back(
     Ledger.lock_pen(pen: pen) returned _
       and after Ledger.lock_pen returned _ {
         last Ledger.load_hand_feed(pen: pen, date: date) returned earlier
-          and saved.fed_grams == earlier.fed_grams() - grams
+          and saved.fed_grams == earlier.tally.fed_grams - grams
           and saved.covers_its_meals()
-          and if open_meal is some(at) { saved.fed_at(at) == max(0, earlier.fed_at(at) - grams) }
+          and if open_meal is some(at) {
+            saved.fed_at(at) == max(0, earlier.tally.fed_at(at) - grams)
+          }
       }
   }
 
