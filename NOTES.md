@@ -46,8 +46,7 @@
   doubles up to 2 minutes, until a pulse is confirmed. Retries end with the meal.
 
 ### Oxygen
-- A poll that fails or gives more than 50 mg/L isn't a reading. The pen's last reading stands until
-  it's too old.
+- A poll that fails, takes over 5 s or gives more than 50 mg/L isn't a reading, whatever its level.
 - An age only makes no sense if it isn't a number, is negative or reaches back before 1970. A level
   with such an age, or with none, can't end a pause or keep a reading fresh.
 - An age counts back from when the probe was asked, to judge whether a reading is fresh or newer. To
